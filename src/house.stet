@@ -1,0 +1,86 @@
+// A checked plan, with each duct tree laid out as a list. Only this module can make a Room, so the
+// limits on a valve are always the installer's.
+import json
+import unicode
+import ./plan { Fan, SettleSeconds, Step, Target, Tolerance }
+
+pub type House { pub readonly name: Text, pub readonly systems: List<System> }
+
+// One fan, with all the ducts and rooms that share its air.
+pub type System {
+  pub readonly index: Size,
+  pub readonly name: Text,
+  pub readonly tolerance: Tolerance,
+  pub readonly settle_seconds: SettleSeconds,
+  pub readonly fan: Fan,
+  pub readonly ducts: List<Duct> = [],  // Each duct comes before its branches.
+  pub readonly rooms: List<Room> = [],
+}
+
+// A duct with no parent starts at the fan.
+pub data Duct { parent: Size?, length_m: F64, diameter_mm: Int }
+
+// A room and its valve.
+pub type Room {
+  pub readonly system: Size,
+  pub readonly index: Size,  // among its system's rooms
+  pub readonly duct: Size,
+  pub readonly name: Text,
+  pub readonly target: Target,
+  pub readonly min_step: Step,
+  pub readonly max_step: Step,
+  pub readonly start_step: Step,
+} where min_step <= max_step
+
+pub data RepeatedName { name: Text }
+
+pub RepeatedName is Shown {
+  fn text(self) -> LogLine { "the name {@name} is used twice" }
+}
+
+pub fn House.parse(source: [u8]) -> House {
+  written = json.decode_strict<plan.House>(source)
+  var systems = List<System>()
+  for index, entry in written.systems {
+    var system = System {
+      index,
+      name: entry.name,
+      tolerance: written.tolerance_percent,
+      settle_seconds: entry.settle_seconds,
+      fan: entry.fan,
+    }
+
+    for duct in entry.ducts { system.add_duct(duct, none) }
+    systems.push(system)
+  }
+
+  refuse_repeats(systems.map(system => system.name))
+  refuse_repeats(systems.flat_map(system => system.rooms.map(room => room.name)))
+  House { name: written.name, systems }
+}
+
+fn System.add_duct(edit self, duct: plan.Duct, parent: Size?) {
+  index = @ducts.size
+  @ducts.push(Duct { parent, length_m: duct.length, diameter_mm: duct.diameter })
+  if duct.room is some(room) {
+    @rooms.push(Room {
+      system: @index,
+      index: @rooms.size,
+      duct: index,
+      name: room.name,
+      target: room.target,
+      min_step: room.min_step,
+      max_step: room.max_step,
+      start_step: room.start_step else room.max_step,
+    })
+  }
+
+  for branch in duct.branches { @add_duct(branch, index) }
+}
+
+fn refuse_repeats(names: [Text]) {
+  var seen = Set<Text>()
+  for name in names {
+    if not seen.add(unicode.name_key(name)) { fail RepeatedName { name } }
+  }
+}
