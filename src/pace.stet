@@ -1,0 +1,23 @@
+// The house's own time, which can run faster than the clock so that nobody waits for simulated air.
+import tasks
+
+pub type Speedup = Int where 1 <= it <= 1_000_000
+
+pub type Pace { began: MonotonicTime, speedup: Speedup }
+
+pub fn Pace.start(speedup: Speedup) -> Pace { Pace { began: Clock.monotonic(), speedup } }
+
+pub fn Pace.elapsed(self) -> Duration { (Clock.monotonic() - @began) * @speedup }
+
+// Waits for at least this much of the house's time. A cancel doesn't cut the wait short, since the
+// air wouldn't settle any sooner.
+pub fn Pace.wait(self, seconds: Int) {
+  real_time = (seconds * 1s).micros().ceil_div(@speedup) * 1us
+  _ = tasks.uncanceled(forever, () => tasks.sleep(real_time))
+}
+
+test "a wait is never shorter than was asked, even past a deadline" (speedup: Speedup) {
+  pace = Pace.start(speedup)
+  tasks.limit_waits(1us, () => pace.wait(20))
+  expect pace.elapsed() >= 20s
+}
