@@ -9,7 +9,7 @@ import ./rig { Rig }
 
 const fan_percent_per_second = 5
 const valve_travel_seconds = 25  // from closed to open, at most
-const sticky_seconds = 20
+const sticky_seconds = 15
 const sensor_noise = 0.005
 const gust_noise = 0.25
 

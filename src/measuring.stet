@@ -1,0 +1,98 @@
+// One duct system's part of a round: move, wait until all is still, and read every room at once.
+import tasks
+import ./house { Room, System }
+import ./pace { Pace }
+import ./plan { Flow }
+import ./rig { Rig }
+import ./settings { Settings }
+
+const stall_seconds = 10  // A motor that gets no closer for this long isn't waited for.
+const samples_per_reading = 10
+const tries_to_settle = 3
+const steady_percent = 2
+const sensor_jitter: Flow = 0.2  // A tiny flow may vary by this much, and still be steady.
+
+// `reached` differs from `commanded` where a motor stuck.
+pub data Measurement { commanded: Settings, reached: Settings, readings: Readings }
+
+// While any room is unsteady its system hasn't settled, so no room has a reading.
+pub type Readings = steady(flows: List<Flow>) | unsteady(rooms: List<Size>)
+
+pub fn positions(system: System) -> Settings {
+  Settings { speed: Rig.fan_speed(system), steps: system.rooms.map(room => Rig.valve_step(room)) }
+}
+
+pub fn measure(system: System, wanted: Settings, pace: Pace) -> Measurement {
+  commanded = wanted.within_limits(system)
+  Rig.set_fan(system, commanded.speed)
+  for at, room in system.rooms { Rig.move_valve(room, commanded.steps[at]) }
+
+  var measurement = settle_and_read(system, commanded, pace)
+  for _ in 1..tries_to_settle {
+    if measurement.readings is :steady(_) { break }
+    measurement = settle_and_read(system, commanded, pace)
+  }
+
+  measurement
+}
+
+fn settle_and_read(system: System, commanded: Settings, pace: Pace) -> Measurement {
+  wait_for_motors(system, commanded, pace)
+  stopped = positions(system)
+  pace.wait(system.settle_seconds)
+  flows = tasks.map(system.rooms, room => steady_flow(take_samples(room, pace)))
+
+  // A motor that had stalled may have broken free since.
+  reached = positions(system)
+  Measurement { commanded, reached, readings: accept_readings(stopped, flows, reached) }
+}
+
+fn wait_for_motors(system: System, commanded: Settings, pace: Pace) {
+  _ = tasks.all(
+    () => wait_for_motor(commanded.speed, pace, () => Rig.fan_speed(system)),
+    () => tasks.each_index(system.rooms.size, at => {
+      wait_for_motor(commanded.steps[at], pace, () => Rig.valve_step(system.rooms[at]))
+    }),
+  )
+}
+
+// Waits until a motor has arrived or stalled.
+fn wait_for_motor(goal: Int, pace: Pace, position: fn() -> Int) {
+  var closest = (goal - position()).abs(), idle_seconds = 0
+  while closest > 0 and idle_seconds < stall_seconds {
+    pace.wait(1)
+    distance = (goal - position()).abs()
+    idle_seconds = if distance < closest { 0 } else { idle_seconds + 1 }
+    closest = min(closest, distance)
+  }
+}
+
+fn take_samples(room: Room, pace: Pace) -> List<Flow> {
+  List.filled_by(samples_per_reading, _ => {
+    pace.wait(1)
+    Rig.sample_flow(room)
+  })
+}
+
+// Returns the mean of the samples, if they agree.
+fn steady_flow(samples: [Flow]) -> Flow? {
+  spread = (try samples.max()) - (try samples.min())
+  mean = samples.sum().div(samples.size, :half_even)
+  if spread <= sensor_jitter or spread * 100 <= mean * steady_percent { mean } else { none }
+}
+
+// Takes the positions from before the wait for the air, and from after the last sample.
+fn accept_readings(before: Settings, flows: [Flow?], after: Settings) -> Readings {
+  claim (result is :steady(_)) == (before == after and flows.all(flow => flow is not none))
+
+  if before == after and flows.all(flow => flow is not none) {
+    return :steady(flows.filter_map(flow => flow))
+  }
+
+  var rooms = List<Size>()
+  for at, flow in flows {
+    if flow is none or before.steps[at] != after.steps[at] { rooms.push(at) }
+  }
+
+  :unsteady(rooms)
+}

@@ -1,0 +1,95 @@
+import sim
+import ./plan { Speed, Step }
+import ./samples { cottage, cottage_with, simulated }
+import ./simulator { FaultKind }
+
+type NearStep = Step where it <= 60
+
+fn supply() -> System { cottage().systems[0] }
+fn throttled() -> Settings { Settings { speed: 70, steps: [30, 10, 50, 20] } }
+
+test steady_flow {
+  [49.5, 50.5] => 50.0
+  [49.5, 50.6] => none
+  [1.0, 1.2]   => 1.1
+  [1.0, 1.3]   => none
+  []           => none
+}
+
+test "readings are those that the rooms still have an hour later" (
+  speed: Speed,
+  steps: [NearStep; 4],
+  seed: u8,
+) {
+  // With a long settling time the air drifts too slowly for the samples to disagree.
+  home = cottage_with(`"settle_seconds": 20`, `"settle_seconds": ` + each("0", "20", "900"))
+  kind = each(FaultKind.sticky, :stuck, :touchy)
+  pace = Pace.start(1)
+  with Rig = simulated(home, [("Study", kind)], pace, seed) {
+    system = home.systems[0]
+    measurement = measure(system, Settings { speed, steps: steps.map(step => Step(step)) }, pace)
+    :steady(flows) = measurement.readings else panic("it should have settled")
+    pace.wait(3600)
+    expect measurement.reached == positions(system)
+    for at, room in system.rooms {
+      expect (Rig.sample_flow(room) - flows[at]).abs() <= flows[at].div(100, :up) + 0.1
+    }
+  }
+}
+
+test "commands outside the limits are brought within them" {
+  pace = Pace.start(1)
+  with Rig = simulated(cottage(), [], pace) {
+    _ = measure(supply(), Settings { speed: 1, steps: [0, 3, 5, 51] }, pace)
+    expect positions(supply()) == Settings { speed: 20, steps: [4, 4, 5, 50] }
+  }
+}
+
+test "the motors move together, and the rooms are read together, in any order" {
+  sim.set_max_delay(0ms)
+  pace = Pace.start(1)
+  with Rig = simulated(cottage(), [], pace) {
+    simulate(only: [], () => {
+      expect measure(supply(), throttled(), pace).reached == throttled()
+
+      // The longest move, then the air, and then one room's samples.
+      expect pace.elapsed().seconds() == 20 + 20 + 10
+    })
+  }
+}
+
+test "a stuck valve is reported where it is, and the rooms are still read" {
+  pace = Pace.start(1)
+  with Rig = simulated(cottage(), [("Study", :stuck)], pace) {
+    measurement = measure(supply(), throttled(), pace)
+    expect measurement.commanded == throttled() and measurement.reached.steps == [30, 50, 50, 20]
+    expect measurement.readings is :steady(_)
+  }
+}
+
+test "one unsteady room voids the readings of its system, and of no other" {
+  pace = Pace.start(1)
+  with Rig = simulated(cottage(), [("Study", :gusty)], pace) {
+    both = tasks.map(cottage().systems, system => measure(system, positions(system), pace))
+    expect both[0].readings == :unsteady([1])
+    expect both[1].readings is :steady(_)
+  }
+}
+
+test "steady samples don't count if a valve or the fan moved meanwhile" {
+  before = Settings { speed: 50, steps: [7, 9] }
+  flows: List<Flow?> = [20.0, 30.0]
+  expect accept_readings(before, flows, before) == :steady([20.0, 30.0])
+  expect accept_readings(before, flows, Settings { speed: 50, steps: [7, 8] }) == :unsteady([1])
+  expect accept_readings(before, flows, Settings { ..before, speed: 51 }) == :unsteady([])
+}
+
+test "a motor that hunts back and forth isn't waited for forever" {
+  var polls = 0
+  wait_for_motor(9, Pace.start(1), () => {
+    polls += 1
+    polls % 2
+  })
+
+  expect polls == 11
+}
