@@ -1,0 +1,70 @@
+// How close readings are to the targets.
+import ./house { House, System }
+import ./measuring { Measurement }
+import ./plan { Flow, Target, Tolerance }
+
+pub type Level = low | ok | high
+
+pub spec fn is_within(flow: Flow, target: Target, tolerance: Tolerance) -> Bool {
+  target.units * (100 - tolerance) <= flow.units * 100 <= target.units * (100 + tolerance)
+}
+
+pub fn level(flow: Flow, target: Target, tolerance: Tolerance) -> Level {
+  claim (result == :ok) == is_within(flow, target, tolerance)
+  claim if result == :low { flow < target }
+  claim if result == :high { flow > target }
+
+  // A room that gets no air never passes, however small its target or wide the tolerance.
+  claim if flow <= 0 { result == :low }
+
+  if (flow - target).abs() * 100 <= target * tolerance { return :ok }
+  if flow < target { :low } else { :high }
+}
+
+pub spec fn every_room_is_within(system: System, measurement: Measurement) -> Bool {
+  measurement.readings is :steady(flows)
+    and flows.size == system.rooms.size
+    and every at in 0..flows.size {
+      is_within(flows[at], system.rooms[at].target, system.tolerance)
+    }
+}
+
+pub fn is_on_target(system: System, measurement: Measurement) -> Bool {
+  claim result == every_room_is_within(system, measurement)
+
+  :steady(flows) = measurement.readings else return false
+  rooms_off_target(system, flows).is_empty()
+}
+
+pub fn rooms_off_target(system: System, flows: [Flow]) -> List<Size> {
+  require flows.size == system.rooms.size
+
+  var rooms = List<Size>()
+  for at, room in system.rooms {
+    if level(flows[at], room.target, system.tolerance) != :ok { rooms.push(at) }
+  }
+
+  rooms
+}
+
+// Takes one round, which has a measurement of each system.
+pub fn is_balanced(home: House, round: [Measurement]) -> Bool {
+  require round.size == home.systems.size
+  claim result == every at in 0..round.size { every_room_is_within(home.systems[at], round[at]) }
+
+  for at, system in home.systems {
+    if not is_on_target(system, round[at]) { return false }
+  }
+
+  true
+}
+
+// Lower is better: first the number of rooms out of tolerance, and then the sum of all the rooms'
+// errors, each in millionths of its target.
+pub fn score(system: System, flows: [Flow]) -> (Int, Int) {
+  total_error = system.rooms.sum(room => {
+    (flows[room.index] - room.target).abs().units * 1_000_000 / room.target.units
+  })
+
+  (rooms_off_target(system, flows).size, total_error)
+}
