@@ -2,6 +2,7 @@
 // pressure, in pascals, with flows in m³/h.
 import math { pi }
 import ./house { Duct, Room, System }
+import ./plan { Step }
 
 const air_density = 1.2  // in kg/m³
 const friction_factor = 0.025
@@ -50,6 +51,11 @@ pub fn Network.scale_ducts(edit self, next_factor: fn() -> F64) {
 // The share of a valve's full area that's open at a step.
 pub fn opening(room: Room, step: Int) -> F64 {
   closed_opening + (1.0 - closed_opening) * F64(step) / F64(room.max_step)
+}
+
+pub fn nearest_step(room: Room, wanted_opening: F64) -> Step {
+  step = (wanted_opening - closed_opening) / (1.0 - closed_opening) * F64(room.max_step)
+  step.round().to_int(0, room.max_step) else panic("the opening is within the valve's travel")
 }
 
 // Returns each room's flow, given the fan's speed in percent and each valve's opening.

@@ -1,0 +1,90 @@
+// Proposes the next settings. The plan's duct tree says how a change in one room affects the
+// others, and the latest readings say how far each room is from what the plan predicts.
+import ./airflow { Network, opening }
+import ./house { System }
+import ./judging
+import ./plan { Flow }
+import ./settings { Settings }
+
+const refinements = 40
+const margin = 3         // Aim for a third of the tolerance, since a prediction is never exact.
+const least_flow = 0.05  // A reading of 0.0 only means less than this.
+
+// How to treat a room. `gain` is the share of its error to correct.
+pub data Handling { is_stuck: Bool = false, gain: F64 = 1.0 }
+
+// A room is expected to get its flow in `network`, times its scale.
+type Forecast { system: read System, network: Network, scales: List<F64> }
+
+// Returns the settings with the slowest fan that should put every room well within tolerance, or
+// else those that should score best.
+pub fn propose(system: System, current: Settings, flows: [Flow], handling: [Handling]) -> Settings {
+  forecast = Forecast(system, current, flows, handling)
+  var best = current, best_score = judging.score(system, forecast.flows(current))
+  var ideal = openings(system, current)
+  for speed in system.fan.min_speed..=system.fan.max_speed {
+    for _ in 0..refinements { forecast.refine(speed, edit ideal, handling) }
+    steps = system.rooms.map(room => {
+      at = room.index
+      if handling[at].is_stuck { current.steps[at] } else { airflow.nearest_step(room, ideal[at]) }
+    })
+
+    candidate = Settings { speed, steps }
+    expected = forecast.flows(candidate)
+    if has_margin(system, expected) { return candidate }
+    score = judging.score(system, expected)
+    if score < best_score {
+      best = candidate
+      best_score = score
+    }
+  }
+
+  best
+}
+
+fn openings(system: System, settings: Settings) -> List<F64> {
+  system.rooms.map(room => opening(room, settings.steps[room.index]))
+}
+
+fn has_margin(system: System, flows: [Flow]) -> Bool {
+  system.rooms.all(room => {
+    (flows[room.index] - room.target).abs() * 100 * margin <= room.target * system.tolerance
+  })
+}
+
+fn Forecast.new(
+  system: System,
+  current: Settings,
+  flows: [Flow],
+  handling: [Handling],
+) -> Forecast {
+  network = Network(system)
+  planned = network.flows(current.speed, openings(system, current))
+  scales = system.rooms.map(room => {
+    // To correct part of an error, act as if that part were all of it.
+    ratio = max(F64(flows[room.index]), least_flow) / F64(room.target)
+    F64(room.target) * ratio.pow(handling[room.index].gain) / planned[room.index]
+  })
+
+  Forecast { system, network, scales }
+}
+
+fn Forecast.flows(self, settings: Settings) -> List<Flow> {
+  planned = @network.flows(settings.speed, openings(@system, settings))
+  List.filled_by(planned.size, at => {
+    // Scaling up a reading near zero can promise more than the fan has to give.
+    flow = min(planned[at] * @scales[at], F64(@system.fan.max_flow))
+    Flow.from_float(flow, :half_even) else panic("a fan's max_flow is a Flow")
+  })
+}
+
+// Opens each free valve in proportion to what its room lacks, as far as its limits allow. That
+// takes air from the other rooms, so it has to be repeated.
+fn Forecast.refine(self, speed: Int, edit ideal: [F64], handling: [Handling]) {
+  planned = @network.flows(speed, ideal)
+  for at, room in @system.rooms {
+    if handling[at].is_stuck { continue }
+    wanted = ideal[at] * F64(room.target) / (planned[at] * @scales[at])
+    ideal[at] = wanted.clamp(opening(room, room.min_step), opening(room, room.max_step))
+  }
+}
