@@ -1,6 +1,9 @@
 // Houses that the tests share.
 import ./house { House }
+import ./measuring { Measurement }
 import ./pace { Pace }
+import ./plan { Flow, Step }
+import ./settings { Settings }
 import ./simulator { Fault, FaultKind, Simulator }
 
 pub const cottage_json: Str = embed "../examples/cottage.json"
@@ -21,4 +24,14 @@ pub fn simulated(home: House, faults: [(Str, FaultKind)], pace: Pace, seed: Int 
   })
 
   Simulator(home, placed, seed, pace)
+}
+
+// A round of the cottage's extract system, in which only the bathroom's valve and flow are of
+// interest. Its target is 50. With no flow, the round was unsteady.
+pub fn bathroom_round(commanded: Step, reached: Step, flow: Flow?) -> Measurement {
+  Measurement {
+    commanded: Settings { speed: 60, steps: [50, commanded, 20] },
+    reached: Settings { speed: 60, steps: [50, reached, 20] },
+    readings: if flow is some(steady) { :steady([65, steady, 25]) } else { :unsteady([1]) },
+  }
 }

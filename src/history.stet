@@ -1,0 +1,61 @@
+// What the rounds so far show about one duct system.
+import ./house { Room, System }
+import ./judging { Level }
+import ./measuring { Measurement }
+
+// One measurement for each round, oldest first.
+pub type History { pub readonly rounds: List<Measurement> } where rounds.size > 0
+
+pub fn History.new(take first: Measurement) -> History { History { rounds: [first] } }
+
+pub fn History.add(edit self, take measurement: Measurement) { @rounds.push(measurement) }
+
+pub fn History.latest(self) -> read Measurement { @rounds[@rounds.size - 1] }
+
+// A valve that has once failed to arrive isn't relied on again.
+pub fn History.is_stuck(self, room: Int) -> Bool {
+  @rounds.any(round => round.reached.steps[room] != round.commanded.steps[room])
+}
+
+// How often a room has gone from too little air to too much, or back.
+pub fn History.reversals(self, system: System, room: Room) -> Int {
+  var misses = List<Level>()
+  for round in @rounds {
+    :steady(flows) = round.readings else continue
+    level = judging.level(flows[room.index], room.target, system.tolerance)
+    if level != :ok { misses.push(level) }
+  }
+
+  misses.dedup()
+  max(misses.size - 1, 0)
+}
+
+// One reversal is just an overshoot.
+pub fn History.has_swung(self, system: System, room: Room) -> Bool { @reversals(system, room) >= 2 }
+
+// A round can be gone back to if it has readings, and had every stuck valve where it is now.
+fn History.can_restore(self, round: Measurement) -> Bool {
+  for at, step in @latest().reached.steps {
+    if round.reached.steps[at] != step and @is_stuck(at) { return false }
+  }
+
+  round.readings is :steady(_)
+}
+
+// Returns the best round that can be gone back to. A tie goes to the later one, to save a move.
+pub fn History.best(self, system: System) -> Measurement? {
+  claim (result is none) == not @rounds.any(round => @can_restore(round))
+  claim if result is some(best) { @rounds.has(best) and @can_restore(best) }
+  claim if result is some(best) {
+    every round in @rounds {
+      if @can_restore(round) { score(system, best) <= score(system, round) }
+    }
+  }
+
+  @rounds.filter(round => @can_restore(round)).reversed().min_by(round => score(system, round))
+}
+
+fn score(system: System, round: Measurement) -> (Int, Int) {
+  :steady(flows) = round.readings else panic("only a round with readings is scored")
+  judging.score(system, flows)
+}

@@ -1,0 +1,42 @@
+import ./plan { Flow }
+import ./samples { bathroom_round, cottage }
+
+fn best_step(rounds: [Measurement]) -> Int? {
+  best = try History { rounds: copy rounds }.best(cottage().systems[1])
+  best.reached.steps[1]
+}
+
+test "the best round needn't be the last, and an unsteady one never is" {
+  rounds = [bathroom_round(50, 50, 70), bathroom_round(30, 30, 46), bathroom_round(40, 40, 60)]
+  expect best_step(rounds) == 30
+  expect best_step([bathroom_round(50, 50, 70), bathroom_round(30, 30, none)]) == 50
+  expect best_step([bathroom_round(50, 50, none)]) is none
+}
+
+test "a tie goes to the later round" {
+  expect best_step([bathroom_round(40, 40, 55), bathroom_round(30, 30, 45)]) == 30
+}
+
+test "a round from before a valve jammed somewhere else can't be the best" {
+  rounds = [bathroom_round(50, 50, 55), bathroom_round(30, 30, 30), bathroom_round(45, 30, 30)]
+  expect best_step(rounds[..2]) == 50
+  expect best_step(rounds) == 30
+}
+
+test "a valve is still stuck after it has been told to stay where it is" {
+  history = History { rounds: [bathroom_round(30, 50, 70), bathroom_round(50, 50, 70)] }
+  expect history.is_stuck(1) and not history.is_stuck(0)
+}
+
+fn reversals_in(flows: [Flow]) -> Int {
+  extract = cottage().systems[1]
+  history = History { rounds: flows.map(flow => bathroom_round(30, 30, flow)) }
+  history.reversals(extract, extract.rooms[1])
+}
+
+test reversals_in {
+  [70, 60, 55]     => 0
+  [51, 49, 51, 49] => 0
+  [70, 40]         => 1
+  [70, 40, 50, 60] => 2
+}
