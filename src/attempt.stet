@@ -1,0 +1,70 @@
+// Decides, after each round, what to do next with one duct system.
+import ./correcting { Handling }
+import ./history { History }
+import ./house { System }
+import ./judging
+import ./measuring { Measurement }
+import ./settings { Settings }
+
+const max_reversals = 6
+const max_tries_of_settings = 2
+
+// Why a system was given up on.
+pub type Reason = no_better_settings | swinging | unsteady | out_of_rounds | interrupted
+
+pub type Attempt { pub readonly history: History, pub readonly abandoned: Reason? = none }
+
+pub fn Attempt.new(take first: Measurement) -> Attempt { Attempt { history: History(first) } }
+
+pub fn Attempt.record(edit self, take measurement: Measurement) { @history.add(measurement) }
+
+// Returns the settings for another round, or none if the system should be left as it is. With a
+// `stop`, no new settings are tried.
+pub fn Attempt.next_settings(edit self, system: System, stop: Reason?) -> Settings? {
+  claim identical(@history, old @history)
+
+  // A system is only left as it is when it's on target, or at the best settings that it can reach.
+  claim if result is none and not judging.every_room_is_within(system, @history.latest()) {
+    @abandoned is not none
+      and if @history.best(system) is some(best) { best.reached == @history.latest().reached }
+  }
+
+  if judging.is_on_target(system, @history.latest()) { return none }
+  if @abandoned is none {
+    match decide(system, @history, stop) {
+      :move_to(settings) => return settings
+      :abandon(reason) => @abandoned = reason
+    }
+  }
+
+  // If a valve jams on the way back, that rules this round out, and the next call picks another.
+  best = try @history.best(system)
+  if best.reached == @history.latest().reached { none } else { best.reached }
+}
+
+type Decision = move_to(Settings) | abandon(Reason)
+
+fn decide(system: System, past: History, stop: Reason?) -> Decision {
+  if stop is some(reason) { return :abandon(reason) }
+  latest = past.latest()
+  :steady(flows) = latest.readings else return :abandon(:unsteady)
+  reversals = system.rooms.map(room => past.reversals(system, room))
+  if reversals.any(count => count >= max_reversals) { return :abandon(:swinging) }
+
+  handling = system.rooms.map(room => {
+    Handling { is_stuck: past.is_stuck(room.index), gain: gain(reversals[room.index]) }
+  })
+
+  proposed = correcting.propose(system, latest.reached, flows, handling)
+  tries = past.rounds.filter(round => round.reached == proposed)
+  if tries.count(round => not judging.is_on_target(system, round)) < max_tries_of_settings {
+    return :move_to(proposed)
+  }
+
+  off_target = judging.rooms_off_target(system, flows)
+  has_swung = off_target.any(at => past.has_swung(system, system.rooms[at]))
+  :abandon(if has_swung { :swinging } else { :no_better_settings })
+}
+
+// Each swing makes a room's corrections gentler.
+fn gain(reversals: Int) -> F64 { 1.0 / F64(max(reversals, 1)) }
