@@ -1,0 +1,177 @@
+import json
+import sim
+import ./plan { Flow, Speed }
+import ./rig { Rig }
+import ./samples { cottage, cottage_with, simulated }
+import ./simulator { FaultKind }
+
+fn run_on(
+  home: House,
+  faults: [(Str, FaultKind)] = [],
+  max_rounds: Int = 20,
+  seed: Int = 1,
+) -> Run {
+  pace = Pace.start(1)
+  with Rig = simulated(home, faults, pace, seed) {
+    balance(home, max_rounds, pace, _ => {})
+  }
+}
+
+fn reasons(run: Run) -> List<Reason?> { run.attempts.map(each => each.abandoned) }
+
+test "the cottage is balanced in a few rounds, however it was built" (seed: u8) {
+  run = run_on(cottage(), seed: seed)
+  expect run.is_balanced(cottage()) and run.rounds <= 5
+}
+
+test "the order of tasks changes nothing" {
+  expected = run_on(cottage(), max_rounds: 2)
+  expect simulate(only: [], () => run_on(cottage(), max_rounds: 2)) == expected
+}
+
+test "the systems are measured side by side" {
+  sim.set_max_delay(0ms)
+  pace = Pace.start(1)
+  _ = run_on(cottage(), max_rounds: 1)
+  expect pace.elapsed().seconds() == 20 + 10
+}
+
+test "a stuck valve leaves only its own room off target" {
+  run = run_on(cottage(), [("Study", :stuck)])
+  expect reasons(run) == [:no_better_settings, none] and not run.is_balanced(cottage())
+  expect run.attempts[0].history.latest().readings is :steady(flows)
+    and judging.rooms_off_target(cottage().systems[0], flows) == [1]
+}
+
+test "a valve that starts late isn't taken for a stuck one" {
+  run = run_on(cottage(), [("Study", :sticky)])
+  expect run.is_balanced(cottage()) and not run.attempts[0].history.is_stuck(1)
+}
+
+test "a touchy valve's swings are calmed, or else given up on" {
+  supply = cottage().systems[0]
+  calmed = run_on(cottage(), [("Study", :touchy)], seed: 2)
+  expect calmed.is_balanced(cottage())
+  expect calmed.attempts[0].history.has_swung(supply, supply.rooms[1])
+  expect reasons(run_on(cottage(), [("Study", :touchy)], seed: 0)) == [:swinging, none]
+}
+
+test "a cancel lets the round finish, and then ends the run" {
+  run = tasks.limit_waits(5s, () => run_on(cottage()))
+  expect run.rounds == 1 and reasons(run) == [:interrupted, :interrupted]
+  expect run.attempts.all(each => each.history.latest().readings is :steady(_))
+}
+
+type Small = Int where 0 <= it <= 30
+type FewRounds = Int where 1 <= it <= 12
+type DrawnRooms = List<DrawnRoom> where 1 <= it.size <= 4
+
+data DrawnRoom {
+  target: Small,
+  length: Small,
+  min_step: Small,
+  start_step: Small,
+  faults: [FaultKind?; 2],
+}
+
+// Each room branches off one long duct.
+fn drawn_system(name: Str, rooms: [DrawnRoom], start_speed: Speed) -> plan.System {
+  var ducts = List<plan.Duct>()
+  for at, drawn in reverse rooms {
+    room = plan.Room {
+      name: "{name}{at}",
+      target: Flow.units(10 + 25 * drawn.target),
+      min_step: drawn.min_step,
+      max_step: 30,
+      start_step: drawn.start_step,
+    }
+
+    ducts.insert(0, plan.Duct { length: F64(drawn.length), diameter: 75, room })
+    ducts = [plan.Duct { length: 2.0, diameter: 125, room: none, branches: ducts }]
+  }
+
+  fan = plan.Fan { max_pressure: 300, max_flow: 400, min_speed: 45, max_speed: 65, start_speed }
+  plan.System { name, fan, ducts }
+}
+
+// The rooms out of tolerance, and the total error, worked out from the words of NOTES.md.
+fn misses(targets: [Flow], flows: [Flow]) -> (Int, F64) {
+  var count = 0, total = 0.0
+  for at, flow in flows {
+    if flow * 100 < targets[at] * 90 or flow * 100 > targets[at] * 110 { count += 1 }
+    total += (F64(flow) / F64(targets[at]) - 1.0).abs()
+  }
+
+  (count, total)
+}
+
+// Whether the last round's settings did as well, in some round, as any others that the stuck valves
+// still allow. The program counts errors in millionths.
+fn ends_at_best(targets: [Flow], rounds: [Measurement]) -> Bool {
+  left = rounds[rounds.size - 1].reached
+  stuck = List.filled_by(targets.size, at => at).filter(at => {
+    rounds.any(round => round.commanded.steps[at] != round.reached.steps[at])
+  })
+
+  var here = List<(Int, F64)>(), anywhere = List<(Int, F64)>()
+  for round in rounds {
+    :steady(flows) = round.readings else continue
+    if round.reached == left { here.push(misses(targets, flows)) }
+    if stuck.all(at => round.reached.steps[at] == left.steps[at]) {
+      anywhere.push(misses(targets, flows))
+    }
+  }
+
+  here.any(a => anywhere.all(b => a.0 < b.0 or (a.0 == b.0 and a.1 <= b.1 + 1e-5)))
+}
+
+test "the rules hold in any house, with any faults" (
+  drawn: [DrawnRooms; 2],
+  start_speed: Speed,
+  max_rounds: FewRounds,
+  seed: u8,
+) {
+  set_time_limit(120s)
+  systems = [drawn_system("a", drawn[0], start_speed), drawn_system("b", drawn[1], start_speed)]
+  home = House.parse(json.encode_deep(plan.House {
+    name: "Drawn",
+    tolerance_percent: 10,
+    systems: copy systems[..],
+  }))
+
+  var faults = List<(Str, FaultKind)>()
+  for system in home.systems {
+    for room in system.rooms {
+      for fault in drawn[room.system][room.index].faults {
+        if fault is some(kind) { faults.push((room.name, kind)) }
+      }
+    }
+  }
+
+  pace = Pace.start(1)
+  with Rig = simulated(home, faults, pace, seed) {
+    run = balance(home, max_rounds, pace, _ => {})
+    expect run.rounds <= max_rounds + 1 + faults.count(fault => fault.1 == :jams)
+    expect Rig.move_valve.calls.all(call => call.args.step >= call.args.room.min_step)
+
+    pace.wait(3600)
+    var all_within = true
+    for at, system in home.systems {
+      rounds = run.attempts[at].history.rounds
+      expect rounds.size == run.rounds
+      last = rounds[rounds.size - 1]
+      expect last.reached == measuring.positions(system)
+      :steady(flows) = last.readings else {
+        all_within = false
+        continue
+      }
+
+      targets = system.rooms.map(room => Flow(room.target))
+      if misses(targets, flows).0 == 0 { continue }
+      all_within = false
+      expect ends_at_best(targets, rounds)
+    }
+
+    expect run.is_balanced(home) == all_within
+  }
+}
