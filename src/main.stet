@@ -1,12 +1,25 @@
 // airbalance PLAN
+//
+// Exits with 0 if the house is balanced, 1 if it isn't, 2 for a bad plan or option, and 3 if the
+// sheet couldn't be written.
 import cli
 import io
 import system
+import ./balancing
 import ./house { House }
+import ./pace { Pace, Speedup }
+import ./rig { Rig }
+import ./sheet
+import ./simulator { Simulator }
+
+type Rounds = Int where it >= 1
 
 // Balances a house's ventilation, on simulated valves.
 data Options {
-  plan: cli.FileOrDash,  // the target flows and duct trees, in JSON
+  plan: cli.FileOrDash,    // the target flows and duct trees, in JSON
+  rounds: Rounds = 20,     // try no new settings after N rounds
+  speedup: Speedup = 100,  // run the house N times as fast as real time
+  seed: Int = 1,           // choose how the house differs from its plan
 }
 
 Options is cli.Cli { plan as "PLAN" }
@@ -15,12 +28,24 @@ fn report_error(exit_code: u8, message: Str) -> u8 {
   io.report(exit_code, "airbalance: {system.unquoted_line(message)}")
 }
 
+fn balance_and_print(home: House, options: Options) -> u8 {
+  pace = Pace.start(options.speedup)
+  run = with Rig = Simulator(home, [], options.seed, pace) {
+    balancing.balance(home, options.rounds, pace, _ => {})
+  }
+
+  io.write_stdout(sheet.format(home, run)) catch e {
+    return report_error(3, "the sheet is incomplete: {e}")
+  }
+
+  if run.is_balanced(home) { 0 } else { 1 }
+}
+
 fn main() -> u8 {
   options = cli.read<Options>("airbalance") catch e { return cli.report(e) }
   home = House.parse(io.reader_or_stdin(options.plan.path()).read_all()) catch e {
     return report_error(2, "{e}")
   }
 
-  Console.print("{home.name}: {home.systems.sum(each => each.rooms.size)} rooms")
-  0
+  balance_and_print(home, options)
 }

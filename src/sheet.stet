@@ -1,0 +1,89 @@
+// The room-by-room sheet, which shows the last round.
+import unicode
+import ./attempt { Attempt, Reason }
+import ./balancing { Run }
+import ./history { History }
+import ./house { House, Room, System }
+import ./judging { Level }
+import ./plan { Flow, Target }
+
+type Percent = Decimal(1)
+
+pub fn format(home: House, run: Run) -> Text {
+  verdict = if run.is_balanced(home) { "balanced" } else { "NOT BALANCED" }
+  var sheet = "{home.name}: {verdict} after {run.rounds.with_noun("round", "rounds")}\n"
+  for at, system in home.systems { sheet.add("\n{section(system, run.attempts[at])}") }
+  sheet
+}
+
+fn section(system: System, attempt: Attempt) -> Text {
+  var rows: List<List<Text>> = [
+    ["Room", "Target m³/h", "Flow m³/h", "Error", "Valve", "Result", "Notes"],
+  ]
+  for room in system.rooms { rows.push(row(system, room, attempt.history)) }
+
+  speed = attempt.history.latest().reached.speed
+  var text = "{system.name}: fan at {speed}%, tolerance ±{system.tolerance}%\n"
+  text.add(unicode.format_table(rows, [:left, :right, :right, :right, :right]))
+  if attempt.abandoned is some(reason)
+      and not judging.is_on_target(system, attempt.history.latest()) {
+    text.add("Abandoned, because {explain(reason)}.\n")
+    text.add(
+      if attempt.history.best(system) is none {
+        "There are no measured settings to go back to.\n"
+      } else {
+        "Left at the best measured settings that the valves can reach.\n"
+      }
+    )
+  }
+
+  text
+}
+
+table explain(reason: Reason) -> Str {
+  :no_better_settings => "no better settings were found"
+  :swinging           => "the corrections kept swinging back and forth"
+  :unsteady           => "the readings didn't settle"
+  :out_of_rounds      => "the rounds ran out"
+  :interrupted        => "the run was interrupted"
+}
+
+table describe(level: Level) -> Str {
+  :low  => "LOW"
+  :ok   => "ok"
+  :high => "HIGH"
+}
+
+fn row(system: System, room: Room, past: History) -> List<Text> {
+  step = past.latest().reached.steps[room.index]
+  valve = "{step}/{room.max_step}"
+  var cells: List<Text> = [room.name, "{room.target}"], notes = List<Str>()
+  if past.is_stuck(room.index) { notes.push("valve stuck") }
+  if step < room.min_step { notes.push("below its minimum step") }
+  if past.has_swung(system, room) { notes.push("swung back and forth") }
+
+  match past.latest().readings {
+    :steady(flows) => {
+      flow = flows[room.index]
+      level = judging.level(flow, room.target, system.tolerance)
+      cells.append(["{flow}", percent_off(flow, room.target), valve, describe(level)])
+      if level == :high and step == room.min_step { notes.push("at its minimum step") }
+      if level == :low and step == room.max_step { notes.push("fully open") }
+    }
+    :unsteady(rooms) => {
+      cells.append(["-", "-", valve, "NO READING"])
+      if rooms.has(room.index) { notes.push("didn't settle") }
+    }
+  }
+
+  if not notes.is_empty() { cells.push(notes.join(", ")) }
+  cells
+}
+
+// This rounds away from zero, so that a room that's just out of tolerance doesn't look within it.
+fn percent_off(flow: Flow, target: Target) -> Text {
+  size = Percent.from_ratio((flow - target).abs().units * 100, target.units, :up)
+    else panic("a flow is at most the fan's")
+  sign = if flow < target { "-" } else if flow > target { "+" } else { "" }
+  "{sign}{size}%"
+}

@@ -1,0 +1,22 @@
+import ./plan { Step }
+import ./samples { bathroom_round, cottage }
+
+test percent_off {
+  1050.0, 1000 => "+5.0%"
+  1050.1, 1000 => "+5.1%"
+  949.9, 1000  => "-5.1%"
+  20, 20       => "0.0%"
+}
+
+fn bathroom_row(commanded: Step, reached: Step, flow: Flow?) -> Text {
+  extract = cottage().systems[1]
+  row(extract, extract.rooms[1], History(bathroom_round(commanded, reached, flow)))[1..].join("|")
+}
+
+test bathroom_row {
+  30, 30, 51.0 => "50.0|51.0|+2.0%|30/50|ok"
+  8, 8, 60.0   => "50.0|60.0|+20.0%|8/50|HIGH|at its minimum step"
+  50, 50, 40.0 => "50.0|40.0|-20.0%|50/50|LOW|fully open"
+  8, 2, 5.0    => "50.0|5.0|-90.0%|2/50|LOW|valve stuck, below its minimum step"
+  30, 30, none => "50.0|-|-|30/50|NO READING|didn't settle"
+}
