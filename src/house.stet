@@ -38,6 +38,23 @@ pub RepeatedName is Shown {
   fn text(self) -> LogLine { "the name {@name} is used twice" }
 }
 
+pub data NoSuchRoom { name: Text }
+
+pub NoSuchRoom is Shown {
+  fn text(self) -> LogLine { "the plan has no room named {@name}" }
+}
+
+pub fn House.room(self, name: Str) -> Room {
+  key = unicode.name_key(name)
+  for system in @systems {
+    if system.rooms.first_where(room => unicode.name_key(room.name) == key) is some(found) {
+      return found
+    }
+  }
+
+  fail NoSuchRoom { name }
+}
+
 pub fn House.parse(source: [u8]) -> House {
   written = json.decode_strict<plan.House>(source)
   var systems = List<System>()

@@ -10,7 +10,7 @@ import ./house { House }
 import ./pace { Pace, Speedup }
 import ./rig { Rig }
 import ./sheet
-import ./simulator { Simulator }
+import ./simulator { Fault, FaultKind, Simulator }
 
 type Rounds = Int where it >= 1
 
@@ -20,17 +20,44 @@ data Options {
   rounds: Rounds = 20,     // try no new settings after N rounds
   speedup: Speedup = 100,  // run the house N times as fast as real time
   seed: Int = 1,           // choose how the house differs from its plan
+  stuck: List<Text>,       // simulate a valve that never moves
+  jams: List<Text>,        // simulate a valve that jams after one move
+  sticky: List<Text>,      // simulate a valve that starts each move late
+  touchy: List<Text>,      // simulate a valve that overreacts
+  gusty: List<Text>,       // simulate a flow that never steadies
 }
 
-Options is cli.Cli { plan as "PLAN" }
+Options is cli.Cli {
+  plan as "PLAN"
+  stuck as "--stuck ROOM"
+  jams as "--jams ROOM"
+  sticky as "--sticky ROOM"
+  touchy as "--touchy ROOM"
+  gusty as "--gusty ROOM"
+}
+
+fn Options.rooms_with(self, kind: FaultKind) -> [Text] {
+  match kind {
+    :stuck => @stuck
+    :jams => @jams
+    :sticky => @sticky
+    :touchy => @touchy
+    :gusty => @gusty
+  }
+}
+
+fn Options.faults(self, home: House) -> List<Fault> {
+  FaultKind.all.flat_map(kind => @rooms_with(kind)
+    .map(name => Fault { room: home.room(name), kind }))
+}
 
 fn report_error(exit_code: u8, message: Str) -> u8 {
   io.report(exit_code, "airbalance: {system.unquoted_line(message)}")
 }
 
-fn balance_and_print(home: House, options: Options) -> u8 {
+fn balance_and_print(home: House, faults: [Fault], options: Options) -> u8 {
   pace = Pace.start(options.speedup)
-  run = with Rig = Simulator(home, [], options.seed, pace) {
+  run = with Rig = Simulator(home, faults, options.seed, pace) {
     balancing.balance(home, options.rounds, pace, _ => {})
   }
 
@@ -47,5 +74,6 @@ fn main() -> u8 {
     return report_error(2, "{e}")
   }
 
-  balance_and_print(home, options)
+  faults = options.faults(home) catch e { return report_error(2, "{e}") }
+  balance_and_print(home, faults, options)
 }

@@ -57,3 +57,24 @@ test "a plan that can't be used exits with 2" with scenarios {
       == CommandResult { exit_code: 2, stderr: "airbalance: the name Kitchen is used twice\n" }
   })
 }
+
+fn sheet_line(arguments: Str, room: Str) -> Text {
+  lines = run_command("cottage.json {arguments}").stdout
+    .lines()
+    .map(line => line.words().list().join(" "))
+  lines.first_where(line => line.starts_with(room)) else panic("every room is on the sheet")
+}
+
+test "each simulated fault shows on the sheet" with scenarios {
+  with_tool(() => {
+    expect sheet_line("--stuck study", "Study").ends_with("50/50 HIGH valve stuck")
+    expect sheet_line("--jams Study --touchy Study", "Study").ends_with("LOW valve stuck")
+    expect sheet_line("--touchy Study", "Study").ends_with("swung back and forth")
+    expect sheet_line("--sticky Study", "Study").ends_with("ok")
+    expect sheet_line("--gusty Utility", "Utility")
+      == "Utility 25.0 - - 50/50 NO READING didn't settle"
+    expect sheet_line("--gusty Utility", "Kitchen") == "Kitchen 65.0 - - 50/50 NO READING"
+    expect run_command("cottage.json --stuck Attic")
+      == CommandResult { exit_code: 2, stderr: "airbalance: the plan has no room named Attic\n" }
+  })
+}

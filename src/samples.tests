@@ -18,11 +18,7 @@ pub fn cottage_with(before: Str, after: Str) -> House {
 }
 
 pub fn simulated(home: House, faults: [(Str, FaultKind)], pace: Pace, seed: Int = 1) -> Simulator {
-  rooms = home.systems.flat_map(system => system.rooms)
-  placed = faults.map(((name, kind)) => {
-    Fault { room: rooms.first_where(room => room.name == name) else panic("no such room"), kind }
-  })
-
+  placed = faults.map(((name, kind)) => Fault { room: home.room(name), kind })
   Simulator(home, placed, seed, pace)
 }
 
