@@ -4,7 +4,9 @@
 // sheet couldn't be written.
 import cli
 import io
+import sockets
 import system
+import tasks
 import ./balancing
 import ./house { House }
 import ./pace { Pace, Speedup }
@@ -58,10 +60,12 @@ fn report_error(exit_code: u8, message: Str) -> u8 {
 fn balance_and_print(home: House, faults: [Fault], options: Options) -> u8 {
   pace = Pace.start(options.speedup)
   run = with Rig = Simulator(home, faults, options.seed, pace) {
-    balancing.balance(home, options.rounds, pace, _ => {})
+    balancing.balance(home, options.rounds, pace, so_far => {
+      Log.line("{system.unquoted_line(sheet.progress(home, so_far))}")
+    })
   }
 
-  io.write_stdout(sheet.format(home, run)) catch e {
+  tasks.uncanceled(forever, () => io.write_stdout(sheet.format(home, run))) catch e {
     return report_error(3, "the sheet is incomplete: {e}")
   }
 
@@ -75,5 +79,13 @@ fn main() -> u8 {
   }
 
   faults = options.faults(home) catch e { return report_error(2, "{e}") }
-  balance_and_print(home, faults, options)
+
+  // The first signal abandons the run, which then takes the time that it needs to go back to the
+  // best settings.
+  (exit_code, received) = sockets.until_signal([:int, :term, :hup], forever, () => {
+    balance_and_print(home, faults, options)
+  })
+
+  if received is some(signal) { Signals.exit_with_signal(signal) }
+  exit_code
 }

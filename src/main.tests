@@ -1,5 +1,6 @@
 // These tests run the real main on a simulated machine.
-import server/scenarios { CommandResult, run_command, start_command }
+import unix
+import server/scenarios { CommandResult, becomes_true, run_command, start_command }
 import ./samples { cottage_json }
 
 fn with_tool(scene: fn()) {
@@ -76,5 +77,29 @@ test "each simulated fault shows on the sheet" with scenarios {
     expect sheet_line("--gusty Utility", "Kitchen") == "Kitchen 65.0 - - 50/50 NO READING"
     expect run_command("cottage.json --stuck Attic")
       == CommandResult { exit_code: 2, stderr: "airbalance: the plan has no room named Attic\n" }
+  })
+}
+
+test "each round is reported on standard error" with scenarios {
+  with_tool(() => {
+    expect run_command("cottage.json --rounds 1 --gusty Utility").stderr
+      == "round 1: Supply 0/4 within tolerance, Extract didn't settle\n"
+  })
+}
+
+test "a signal ends the run at the best settings, with a sheet" with scenarios {
+  (signal, exit_code) = each((unix.SignalKind.int, 130), (unix.SignalKind.term, 143))
+  with_tool(() => {
+    // These valves make the second round worse than the first.
+    process = start_command("cottage.json --speedup 1 --touchy Utility --touchy Kitchen")
+    expect becomes_true(1m, () => process.stderr().contains("round 1"))
+    process.signal(signal)
+    expect process.wait_for_exit(10m) == exit_code
+
+    printed = process.stdout()
+    expect printed.starts_with("Alder Cottage: NOT BALANCED after 3 rounds\n")
+    expect printed.cut_text("Extract: fan at 50%").1 is some(extract)
+      and extract.count("50/50") == 3
+      and extract.contains("Abandoned, because the run was interrupted.")
   })
 }

@@ -1,4 +1,4 @@
-// The room-by-room sheet, which shows the last round.
+// What the installer reads: a line after each round, and a room-by-room sheet of the last one.
 import unicode
 import ./attempt { Attempt, Reason }
 import ./balancing { Run }
@@ -8,6 +8,18 @@ import ./judging { Level }
 import ./plan { Flow, Target }
 
 type Percent = Decimal(1)
+
+pub fn progress(home: House, run: Run) -> Text {
+  parts = home.systems.map(system => match run.attempts[system.index].history.latest().readings {
+    :steady(flows) => {
+      within = flows.size - judging.rooms_off_target(system, flows).size
+      "{system.name} {within}/{flows.size} within tolerance"
+    }
+    :unsteady(_) => "{system.name} didn't settle"
+  })
+
+  "round {run.rounds}: {parts.join(", ")}"
+}
 
 pub fn format(home: House, run: Run) -> Text {
   verdict = if run.is_balanced(home) { "balanced" } else { "NOT BALANCED" }
