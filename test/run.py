@@ -1,0 +1,80 @@
+#!/usr/bin/env python3
+"""Tries the built program, $PROGRAM, in real time: on large and extreme plans, and with a signal."""
+import itertools
+import json
+import os
+import signal
+import subprocess
+
+PROGRAM = os.environ["PROGRAM"]
+
+
+def room(name, target, length=5, diameter=75, **valve):
+    return {"length": length, "diameter": diameter,
+            "room": {"name": name, "target": target, "min_step": 0, **valve}}
+
+
+def system(name, ducts, max_pressure=300, max_flow=400):
+    return {"name": name, "fan": {"max_pressure": max_pressure, "max_flow": max_flow}, "ducts": ducts}
+
+
+def start(systems, *options):
+    with open("plan.json", "w") as plan:
+        json.dump({"name": "Test", "systems": systems}, plan)
+    return subprocess.Popen([PROGRAM, "plan.json", *options], encoding="utf-8",
+                            stdout=subprocess.PIPE, stderr=subprocess.PIPE)
+
+
+def run(systems, speedup=1_000_000):
+    process = start(systems, "--speedup", str(speedup))
+    sheet, errors = process.communicate()
+    return process.returncode, sheet, errors
+
+
+def large_building(floors, rooms):
+    return [system("Supply", [
+        {"length": 3 + floor % 10, "diameter": 400, "branches": [
+            room(f"Room {floor}.{n}", 20 + n * 7 % 25, 2 + n % 9) for n in range(rooms)]}
+        for floor in range(floors)], 800, 100_000)]
+
+
+def test_large_building():
+    code, sheet, errors = run(large_building(40, 50))
+    assert code == 0 and sheet.count("  ok") == 2000, errors
+
+
+def test_speed_changes_nothing():
+    systems = large_building(2, 3)
+    assert run(systems, 200) == run(systems)
+
+
+def test_extreme_numbers():
+    for pressure, flow, target, length, diameter, steps in itertools.product(
+            [1, 100_000], [1, 100_000], [1, 100_000], [0, 10_000], [10, 10_000], [1, 10_000]):
+        # No fan can give room B its target, since that's the most it moves with no ducts at all.
+        ducts = [room("A", target, length, diameter, max_step=steps), room("B", 100_000)]
+        code, sheet, errors = run([system("Supply", ducts, pressure, flow)])
+        assert code == 1 and "NOT BALANCED" in sheet, (ducts, pressure, flow, errors)
+
+
+def test_too_deep_a_tree():
+    duct = room("A", 30)
+    for _ in range(300):
+        duct = {"length": 0, "diameter": 400, "branches": [duct]}
+    code, _, errors = run([system("Supply", [duct])])
+    assert code == 2 and "deep" in errors, errors
+
+
+def test_signal():
+    process = start(large_building(2, 3), "--speedup", "20", "--stuck", "Room 0.0")
+    assert process.stderr.readline().startswith("round 1:")
+    process.send_signal(signal.SIGTERM)
+    sheet, _ = process.communicate()
+    assert process.returncode == -signal.SIGTERM and "the run was interrupted" in sheet, sheet
+
+
+test_large_building()
+test_speed_changes_nothing()
+test_extreme_numbers()
+test_too_deep_a_tree()
+test_signal()
