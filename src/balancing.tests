@@ -36,8 +36,8 @@ test "the systems are measured side by side" {
   expect pace.elapsed().seconds() == 20 + 10
 }
 
-test "a stuck valve leaves only its own room off target" {
-  run = run_on(cottage(), [("Study", :stuck)])
+test "a stuck valve leaves only its own room off target" (seed: u8) {
+  run = run_on(cottage(), [("Study", :stuck)], seed: seed)
   expect reasons(run) == [:no_better_settings, none] and not run.is_balanced(cottage())
   expect run.attempts[0].history.latest().readings is :steady(flows)
     and judging.rooms_off_target(cottage().systems[0], flows) == [1]

@@ -17,10 +17,10 @@ pub data Handling { is_stuck: Bool = false, gain: F64 = 1.0 }
 type Forecast { system: read System, network: Network, scales: List<F64> }
 
 // Returns the settings with the slowest fan that should put every room well within tolerance, or
-// else those that should score best.
+// else those that should rank best.
 pub fn propose(system: System, current: Settings, flows: [Flow], handling: [Handling]) -> Settings {
   forecast = Forecast(system, current, flows, handling)
-  var best = current, best_score = judging.score(system, forecast.flows(current))
+  var best = current, best_rank = rank(system, forecast.flows(current))
   var ideal = openings(system, current)
   for speed in system.fan.min_speed..=system.fan.max_speed {
     for _ in 0..refinements { forecast.refine(speed, edit ideal, handling) }
@@ -31,11 +31,11 @@ pub fn propose(system: System, current: Settings, flows: [Flow], handling: [Hand
 
     candidate = Settings { speed, steps }
     expected = forecast.flows(candidate)
-    if has_margin(system, expected) { return candidate }
-    score = judging.score(system, expected)
-    if score < best_score {
+    if rooms_without_margin(system, expected) == 0 { return candidate }
+    candidate_rank = rank(system, expected)
+    if candidate_rank < best_rank {
       best = candidate
-      best_score = score
+      best_rank = candidate_rank
     }
   }
 
@@ -46,9 +46,16 @@ fn openings(system: System, settings: Settings) -> List<F64> {
   system.rooms.map(room => opening(room, settings.steps[room.index]))
 }
 
-fn has_margin(system: System, flows: [Flow]) -> Bool {
-  system.rooms.all(room => {
-    (flows[room.index] - room.target).abs() * 100 * margin <= room.target * system.tolerance
+// Margins come before the total error. Otherwise a room that can't be put right would drag the
+// others to the edge of their tolerance, where the sensors' noise decides whether they pass.
+fn rank(system: System, flows: [Flow]) -> (Int, Int, Int) {
+  (rooms_off_target, total_error) = judging.score(system, flows)
+  (rooms_off_target, rooms_without_margin(system, flows), total_error)
+}
+
+fn rooms_without_margin(system: System, flows: [Flow]) -> Int {
+  system.rooms.count(room => {
+    (flows[room.index] - room.target).abs() * 100 * margin > room.target * system.tolerance
   })
 }
 
