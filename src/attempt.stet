@@ -18,16 +18,19 @@ pub fn Attempt.new(take first: Measurement) -> Attempt { Attempt { history: Hist
 
 pub fn Attempt.record(edit self, take measurement: Measurement) { @history.add(measurement) }
 
+// A system is on target, or was abandoned at the best settings that it can reach.
+pub spec fn Attempt.may_be_left(self, system: System) -> Bool {
+  latest = @history.latest()
+  if judging.every_room_is_within(system, latest) { return true }
+  @abandoned is not none
+    and if @history.best(system) is some(best) { best.reached == latest.reached } else { true }
+}
+
 // Returns the settings for another round, or none if the system should be left as it is. With a
 // `stop`, no new settings are tried.
 pub fn Attempt.next_settings(edit self, system: System, stop: Reason?) -> Settings? {
   claim identical(@history, old @history)
-
-  // A system is only left as it is when it's on target, or at the best settings that it can reach.
-  claim if result is none and not judging.every_room_is_within(system, @history.latest()) {
-    @abandoned is not none
-      and if @history.best(system) is some(best) { best.reached == @history.latest().reached }
-  }
+  claim if result is none { @may_be_left(system) }
 
   if judging.is_on_target(system, @history.latest()) { return none }
   if @abandoned is none {

@@ -35,6 +35,13 @@ pub fn History.has_swung(self, system: System, room: Room) -> Bool { @reversals(
 
 // A round can be gone back to if it has readings, and had every stuck valve where it is now.
 fn History.can_restore(self, round: Measurement) -> Bool {
+  require round.reached.steps.size == @latest().reached.steps.size
+  spec now = @latest().reached.steps
+  claim result
+    == (round.readings is :steady(_) and every at in 0..now.size {
+      if round.reached.steps[at] != now[at] { not @is_stuck(at) }
+    })
+
   for at, step in @latest().reached.steps {
     if round.reached.steps[at] != step and @is_stuck(at) { return false }
   }

@@ -9,10 +9,14 @@ import system
 import tasks
 import ./balancing
 import ./house { House }
+import ./measuring
 import ./pace { Pace, Speedup }
 import ./rig { Rig }
 import ./sheet
 import ./simulator { Fault, FaultKind, Simulator }
+
+// Every sample is taken by the one function that first waits for things to settle.
+claim never uses Rig.sample_flow except [measuring.settle_and_read]
 
 type Rounds = Int where it >= 1
 

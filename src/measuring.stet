@@ -37,9 +37,19 @@ pub fn measure(system: System, wanted: Settings, pace: Pace) -> Measurement {
 }
 
 fn settle_and_read(system: System, commanded: Settings, pace: Pace) -> Measurement {
+  // No room is sampled until the motors have stopped, and the air has then had its time.
+  claim before wait_for_air(_, _) { wait_for_motors returned _ and positions returned _ }
+  claim before Rig.sample_flow(_) { wait_for_air returned _ }
+  claim Rig.move_valve never called and Rig.set_fan never called
+
+  // Readings are only kept if the motors were in the same place before and after.
+  claim if result.readings is :steady(_) {
+    positions.calls.size == 2 and every positions(_) returned seen { seen == result.reached }
+  }
+
   wait_for_motors(system, commanded, pace)
   stopped = positions(system)
-  pace.wait(system.settle_seconds)
+  wait_for_air(system, pace)
   flows = tasks.map(system.rooms, room => steady_flow(take_samples(room, pace)))
 
   // A motor that had stalled may have broken free since.
@@ -65,6 +75,12 @@ fn wait_for_motor(goal: Int, pace: Pace, position: fn() -> Int) {
     idle_seconds = if distance < closest { 0 } else { idle_seconds + 1 }
     closest = min(closest, distance)
   }
+}
+
+fn wait_for_air(system: System, pace: Pace) {
+  claim Pace.wait(seconds: system.settle_seconds) returned _
+
+  pace.wait(system.settle_seconds)
 }
 
 fn take_samples(room: Room, pace: Pace) -> List<Flow> {
