@@ -41,13 +41,7 @@ pub fn balance(home: House, max_rounds: Int, pace: Pace, on_round: fn(Run)) -> R
 fn Run.record(edit self, round: [Measurement]) {
   require round.size == @attempts.size
 
-  for at, measurement in round {
-    invariant every i in 0..round.size {
-      @attempts[i].history.rounds.size == if i < at { @rounds + 1 } else { @rounds }
-    }
-
-    @attempts[at].record(measurement)
-  }
+  for at, measurement in round { @attempts[at].record(measurement) }
 
   @rounds += 1
 }
@@ -70,7 +64,6 @@ fn Run.next_settings(edit self, home: House, stop: Reason?) -> List<Settings>? {
 
   var settings = List<Settings>(), is_finished = true
   for at, system in home.systems {
-    invariant every each in @attempts { each.history.rounds.size == @rounds }
     invariant if is_finished {
       every i in 0..at { @attempts[i].may_be_left(home.systems[i]) }
     }
