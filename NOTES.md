@@ -9,17 +9,17 @@
 1. A reading counts only if it was taken after the fan, every valve and the air on its duct system had settled.
 2. No valve is ever told to go below its minimum step.
 3. My house is called balanced only when every room was within tolerance in the same round.
-4. A system that isn't on target is left at the best measured settings that its valves can still reach.
-5. The sheet shows where the valves really are and what was measured there, and names any that stuck.
-6. The run always ends, even if a valve sticks, a reading never steadies or the corrections swing.
+4. A system that isn't on target is left at the best measured settings that its fan and valves can still reach.
+5. The sheet shows where the valves really are and what was measured there, and names any valve or fan that stuck.
+6. The run always ends, even if a valve or a fan sticks, a reading never steadies or the corrections swing.
 
 ## Other rules
 - The first round measures the house as found, except that a valve or fan outside its limits is brought within them.
 - Every system is measured in every round, even one that's on target or abandoned. Going back to the best settings takes a round, so a run can go past `--rounds`.
 - A flow exactly at the edge of the tolerance is within it. The sheet rounds errors away from zero.
 - A reading is the mean of 10 samples, a second apart, that agree within 2% or 0.2 m³/h. A system that's unsteady three times running in one round is abandoned.
-- A motor that gets no closer for 10 seconds is no longer waited for. A valve that still hasn't arrived when the readings end is stuck for the rest of the run.
-- A stuck valve doesn't stop the house from being balanced if its room is within tolerance. The sheet still names it.
+- A motor that gets no closer for 10 seconds is no longer waited for. A valve or fan that still hasn't arrived when the readings end is stuck for the rest of the run, and corrections leave it where it is.
+- A stuck valve or fan doesn't stop the house from being balanced if every room is within tolerance. The sheet still names it.
 - Corrections aim for the slowest fan that puts every room within a third of the tolerance.
 - A room has swung once it has crossed from too high to too low, or back, twice. Its corrections then shrink with each crossing, and at the sixth its system is abandoned.
 - A system is also abandoned when the settings that it would try next have already missed twice.

@@ -40,7 +40,7 @@ pub fn Attempt.next_settings(edit self, system: System, stop: Reason?) -> Settin
     }
   }
 
-  // If a valve jams on the way back, that rules this round out, and the next call picks another.
+  // If a motor jams on the way back, that rules this round out, and the next call picks another.
   best = try @history.best(system)
   if best.reached == @history.latest().reached { none } else { best.reached }
 }
@@ -58,7 +58,7 @@ fn decide(system: System, past: History, stop: Reason?) -> Decision {
     Handling { is_stuck: past.is_stuck(room.index), gain: gain(reversals[room.index]) }
   })
 
-  proposed = correcting.propose(system, latest.reached, flows, handling)
+  proposed = correcting.propose(system, latest.reached, flows, handling, past.is_fan_stuck())
   tries = past.rounds.filter(round => round.reached == proposed)
   if tries.count(round => not judging.is_on_target(system, round)) < max_tries_of_settings {
     return :move_to(proposed)

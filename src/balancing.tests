@@ -4,6 +4,7 @@ import ./plan { Flow, Speed }
 import ./rig { Rig }
 import ./samples { cottage, cottage_with, simulated }
 import ./simulator { FaultKind }
+import ./unreliable { Breakdown, UnreliableRig }
 
 fn run_on(
   home: House,
@@ -60,6 +61,26 @@ test "a cancel lets the round finish, and then ends the run" {
   run = tasks.limit_waits(5s, () => run_on(cottage()))
   expect run.rounds == 1 and reasons(run) == [:interrupted, :interrupted]
   expect run.attempts.all(each => each.history.latest().readings is :steady(_))
+}
+
+fn run_with(home: House, breakdowns: [Breakdown], max_rounds: Int) -> Run {
+  with Rig = UnreliableRig(home, breakdowns) {
+    balance(home, max_rounds, Pace.start(1), _ => {})
+  }
+}
+
+test "a fan that jams on the way back isn't sent there again" {
+  // The second round is worse than the first, and has another speed.
+  run = run_with(cottage(), [Breakdown { system: 1, motor: :fan, from_round: 3 }], 2)
+  rounds = run.attempts[1].history.rounds
+  expect rounds[2].commanded == rounds[0].reached and rounds[2].reached.speed != 50
+  expect run.rounds == 3 and run.attempts[1].history.is_fan_stuck()
+}
+
+test "a fan that never moves is worked around, and doesn't use up the rounds" {
+  run = run_with(cottage(), [Breakdown { system: 1, motor: :fan, from_round: 1 }], 1000)
+  expect run.attempts[1].history.rounds[2..].all(round => round.commanded.speed == 50)
+  expect reasons(run)[1] != :out_of_rounds
 }
 
 type Small = Int where 0 <= it <= 30

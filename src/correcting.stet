@@ -18,11 +18,23 @@ type Forecast { system: read System, network: Network, scales: List<F64> }
 
 // Returns the settings with the slowest fan that should put every room well within tolerance, or
 // else those that should rank best.
-pub fn propose(system: System, current: Settings, flows: [Flow], handling: [Handling]) -> Settings {
+pub fn propose(
+  system: System,
+  current: Settings,
+  flows: [Flow],
+  handling: [Handling],
+  is_fan_stuck: Bool = false,
+) -> Settings {
   forecast = Forecast(system, current, flows, handling)
   var best = current, best_rank = rank(system, forecast.flows(current))
   var ideal = openings(system, current)
-  for speed in system.fan.min_speed..=system.fan.max_speed {
+  (slowest, fastest) = if is_fan_stuck {
+    (current.speed, current.speed)
+  } else {
+    (system.fan.min_speed, system.fan.max_speed)
+  }
+
+  for speed in slowest..=fastest {
     for _ in 0..refinements { forecast.refine(speed, edit ideal, handling) }
     steps = system.rooms.map(room => {
       at = room.index

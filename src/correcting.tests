@@ -34,6 +34,14 @@ test "the other rooms are balanced around a valve at its minimum" {
   expect judging.rooms_off_target(supply, exact_flows(supply, settings)) == [1]
 }
 
+test "the rooms are balanced around a stuck fan" {
+  supply = cottage().systems[0]
+  current = Settings { ..wide_open(), speed: 70 }
+  settings = propose(supply, current, exact_flows(supply, current), [Handling {}; 4], true)
+  expect settings.speed == 70 and corrected(supply).speed < 70
+  expect judging.rooms_off_target(supply, exact_flows(supply, settings)).is_empty()
+}
+
 test "a lower gain makes a smaller correction" {
   supply = cottage().systems[0]
   expect corrected(supply).steps[1] < corrected(supply, Handling { gain: 0.5 }).steps[1] < 50

@@ -17,6 +17,10 @@ pub fn History.is_stuck(self, room: Int) -> Bool {
   @rounds.any(round => round.reached.steps[room] != round.commanded.steps[room])
 }
 
+pub fn History.is_fan_stuck(self) -> Bool {
+  @rounds.any(round => round.reached.speed != round.commanded.speed)
+}
+
 // How often a room has gone from too little air to too much, or back.
 pub fn History.reversals(self, system: System, room: Room) -> Int {
   var misses = List<Level>()
@@ -33,15 +37,18 @@ pub fn History.reversals(self, system: System, room: Room) -> Int {
 // One reversal is just an overshoot.
 pub fn History.has_swung(self, system: System, room: Room) -> Bool { @reversals(system, room) >= 2 }
 
-// A round can be gone back to if it has readings, and had every stuck valve where it is now.
+// A round can be gone back to if it has readings, and had every stuck motor where it is now.
 fn History.can_restore(self, round: Measurement) -> Bool {
   require round.reached.steps.size == @latest().reached.steps.size
-  spec now = @latest().reached.steps
+  spec now = @latest().reached
   claim result
-    == (round.readings is :steady(_) and every at in 0..now.size {
-      if round.reached.steps[at] != now[at] { not @is_stuck(at) }
-    })
+    == (round.readings is :steady(_)
+      and (round.reached.speed == now.speed or not @is_fan_stuck())
+      and every at in 0..now.steps.size {
+        if round.reached.steps[at] != now.steps[at] { not @is_stuck(at) }
+      })
 
+  if round.reached.speed != @latest().reached.speed and @is_fan_stuck() { return false }
   for at, step in @latest().reached.steps {
     if round.reached.steps[at] != step and @is_stuck(at) { return false }
   }

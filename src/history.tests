@@ -23,6 +23,15 @@ test "a round from before a valve jammed somewhere else can't be the best" {
   expect best_step(rounds) == 30
 }
 
+test "a round from before the fan jammed at another speed can't be the best" {
+  var jammed = bathroom_round(30, 30, 30)
+  jammed.reached.speed = 70
+  expect best_step([bathroom_round(50, 50, 55), jammed]) == 30
+
+  jammed.commanded.speed = 70
+  expect best_step([bathroom_round(50, 50, 55), jammed]) == 50
+}
+
 test "a valve is still stuck after it has been told to stay where it is" {
   history = History { rounds: [bathroom_round(30, 50, 70), bathroom_round(50, 50, 70)] }
   expect history.is_stuck(1) and not history.is_stuck(0)

@@ -35,7 +35,8 @@ fn section(system: System, attempt: Attempt) -> Text {
   for room in system.rooms { rows.push(row(system, room, attempt.history)) }
 
   speed = attempt.history.latest().reached.speed
-  var text = "{system.name}: fan at {speed}%, tolerance ±{system.tolerance}%\n"
+  fan = if attempt.history.is_fan_stuck() { "fan stuck" } else { "fan" }
+  var text = "{system.name}: {fan} at {speed}%, tolerance ±{system.tolerance}%\n"
   text.add(unicode.format_table(rows, [:left, :right, :right, :right, :right]))
   if attempt.abandoned is some(reason)
       and not judging.is_on_target(system, attempt.history.latest()) {
@@ -44,7 +45,7 @@ fn section(system: System, attempt: Attempt) -> Text {
       if attempt.history.best(system) is none {
         "There are no measured settings to go back to.\n"
       } else {
-        "Left at the best measured settings that the valves can reach.\n"
+        "Left at the best measured settings that can still be reached.\n"
       }
     )
   }

@@ -20,3 +20,9 @@ test bathroom_row {
   8, 2, 5.0    => "50.0|5.0|-90.0%|2/50|LOW|valve stuck, below its minimum step"
   30, 30, none => "50.0|-|-|30/50|NO READING|didn't settle"
 }
+
+test "a stuck fan is named, at the speed that it really has" {
+  var round = bathroom_round(30, 30, 50)
+  round.reached.speed = 45
+  expect section(cottage().systems[1], Attempt(round)).starts_with("Extract: fan stuck at 45%,")
+}
