@@ -4,12 +4,13 @@
 - **Which settings are "best"?** Taken to be those with the fewest rooms out of tolerance, and then the least total error, with each room's error as a share of its target. Putting the worst room first would instead let one stuck valve pull every other room off its target.
 - **Is "best" for the house, or for each duct system?** Taken to be for each system, since one system's valves don't move another's air. The chosen settings are then measured together, so the sheet still shows one round.
 - **Does "everything has settled" include the other rooms' air?** Taken to, so one unsteady room voids that round's readings for its whole duct system.
+- **What if a stuck motor keeps slipping, so that going back to the best settings never arrives?** Rules 4 and 6 then conflict, and ending is taken to matter more. A system is sent back at most three times, and once more for each stuck motor. After that it's left where it is, and the sheet says that those aren't its best settings.
 
 ## Rules that must always hold
 1. A reading counts only if it was taken after the fan, every valve and the air on its duct system had settled.
 2. No valve is ever told to go below its minimum step.
 3. My house is called balanced only when every room was within tolerance in the same round.
-4. A system that isn't on target is left at the best measured settings that its fan and valves can still reach.
+4. A system that isn't on target is left at the best measured settings that its fan and valves can still reach, unless a stuck one keeps slipping.
 5. The sheet shows where the valves really are and what was measured there, and names any valve or fan that stuck.
 6. The run always ends, even if a valve or a fan sticks, a reading never steadies or the corrections swing.
 

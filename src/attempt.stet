@@ -8,22 +8,29 @@ import ./settings { Settings }
 
 const max_reversals = 6
 const max_tries_of_settings = 2
+const spare_returns = 3
 
 // Why a system was given up on.
 pub type Reason = no_better_settings | swinging | unsteady | out_of_rounds | interrupted
 
-pub type Attempt { pub readonly history: History, pub readonly abandoned: Reason? = none }
+pub type Attempt {
+  pub readonly history: History,
+  pub readonly abandoned: Reason? = none,
+  pub readonly returns: Size = 0,  // how often it has been sent back to its best settings
+}
 
 pub fn Attempt.new(take first: Measurement) -> Attempt { Attempt { history: History(first) } }
 
 pub fn Attempt.record(edit self, take measurement: Measurement) { @history.add(measurement) }
 
-// A system is on target, or was abandoned at the best settings that it can reach.
+// A system is on target, or was abandoned at the best settings that it can reach, or has been sent
+// back to them three times, and once more for each stuck motor.
 pub spec fn Attempt.may_be_left(self, system: System) -> Bool {
   latest = @history.latest()
   if judging.every_room_is_within(system, latest) { return true }
-  @abandoned is not none
-    and if @history.best(system) is some(best) { best.reached == latest.reached } else { true }
+  if @abandoned is none { return false }
+  if @returns >= 3 + @history.stuck_motor_count(system) { return true }
+  if @history.best(system) is some(best) { best.reached == latest.reached } else { true }
 }
 
 // Returns the settings for another round, or none if the system should be left as it is. With a
@@ -42,7 +49,15 @@ pub fn Attempt.next_settings(edit self, system: System, stop: Reason?) -> Settin
 
   // If a motor jams on the way back, that rules this round out, and the next call picks another.
   best = try @history.best(system)
-  if best.reached == @history.latest().reached { none } else { best.reached }
+  if best.reached == @history.latest().reached or @is_out_of_returns(system) { return none }
+  @returns += 1
+  best.reached
+}
+
+// A motor that jams for good spoils at most one return. One that keeps slipping can spoil them all,
+// since each place that it lands in has another best round.
+fn Attempt.is_out_of_returns(self, system: System) -> Bool {
+  @returns >= spare_returns + @history.stuck_motor_count(system)
 }
 
 type Decision = move_to(Settings) | abandon(Reason)

@@ -4,7 +4,7 @@ import ./plan { Flow, Speed }
 import ./rig { Rig }
 import ./samples { cottage, cottage_with, simulated }
 import ./simulator { FaultKind }
-import ./unreliable { Breakdown, UnreliableRig }
+import ./unreliable { Breakdown, Motor, Position, UnreliableRig, true_flows }
 
 fn run_on(
   home: House,
@@ -83,6 +83,13 @@ test "a fan that never moves is worked around, and doesn't use up the rounds" {
   expect reasons(run)[1] != :out_of_rounds
 }
 
+test "a valve that slips on every way back doesn't keep the run going" {
+  // Wherever this valve lands, the best round has the other valves where they've just left.
+  slipping = Breakdown { system: 1, motor: :valve(0), from_round: 1, slips_to: [10, 45] }
+  run = run_with(cottage(), [slipping], 3)
+  expect run.attempts[1].returns == 4 and run.rounds == 3 + 4
+}
+
 type Small = Int where 0 <= it <= 30
 type FewRounds = Int where 1 <= it <= 12
 type DrawnRooms = List<DrawnRoom> where 1 <= it.size <= 4
@@ -126,7 +133,7 @@ fn misses(targets: [Flow], flows: [Flow]) -> (Int, F64) {
   (count, total)
 }
 
-// Whether the last round's settings did as well, in some round, as any others that the stuck valves
+// Whether the last round's settings did as well, in some round, as any others that the stuck motors
 // still allow. The program counts errors in millionths.
 fn ends_at_best(targets: [Flow], rounds: [Measurement]) -> Bool {
   left = rounds[rounds.size - 1].reached
@@ -134,11 +141,13 @@ fn ends_at_best(targets: [Flow], rounds: [Measurement]) -> Bool {
     rounds.any(round => round.commanded.steps[at] != round.reached.steps[at])
   })
 
+  is_fan_free = rounds.all(round => round.commanded.speed == round.reached.speed)
   var here = List<(Int, F64)>(), anywhere = List<(Int, F64)>()
   for round in rounds {
     :steady(flows) = round.readings else continue
     if round.reached == left { here.push(misses(targets, flows)) }
-    if stuck.all(at => round.reached.steps[at] == left.steps[at]) {
+    if (is_fan_free or round.reached.speed == left.speed)
+        and stuck.all(at => round.reached.steps[at] == left.steps[at]) {
       anywhere.push(misses(targets, flows))
     }
   }
@@ -194,5 +203,43 @@ test "the rules hold in any house, with any faults" (
     }
 
     expect run.is_balanced(home) == all_within
+  }
+}
+
+type EarlyRound = Int where 1 <= it <= 6
+type Slips = List<Position> where it.size <= 3
+type DrawnBreakdowns = List<DrawnBreakdown> where it.size <= 6
+
+data DrawnBreakdown { is_on_supply: Bool, motor: Small, from_round: EarlyRound, slips_to: Slips }
+
+fn DrawnBreakdown.placed(self, may_slip: Bool) -> Breakdown {
+  motors: [Motor; 4] = [:fan, :valve(0), :valve(1), :valve(2)]
+  Breakdown {
+    system: if @is_on_supply { 0 } else { 1 },
+    motor: motors[@motor % 4],
+    from_round: @from_round,
+    slips_to: if may_slip { @slips_to } else { [] },
+  }
+}
+
+test "the run ends whatever the motors do, and at its best unless one keeps slipping" (
+  drawn: DrawnBreakdowns,
+  max_rounds: EarlyRound,
+) {
+  set_time_limit(120s)
+  may_slip = each(false, true)
+  home = cottage_with(`_percent": 5`, `_percent": 10`)
+  with Rig = UnreliableRig(home, drawn.map(each => each.placed(may_slip))) {
+    run = balance(home, max_rounds, Pace.start(1), _ => {})
+    expect run.rounds <= max_rounds + drawn.size + if may_slip { 2 * 3 } else { 1 }
+    for at, system in home.systems {
+      past = run.attempts[at].history
+      left = measuring.positions(system)
+      flows = true_flows(system, left)
+      expect past.latest().reached == left and past.latest().readings == :steady(flows)
+
+      targets = system.rooms.map(room => Flow(room.target))
+      if not may_slip and misses(targets, flows).0 > 0 { expect ends_at_best(targets, past.rounds) }
+    }
   }
 }

@@ -21,6 +21,10 @@ pub fn History.is_fan_stuck(self) -> Bool {
   @rounds.any(round => round.reached.speed != round.commanded.speed)
 }
 
+pub fn History.stuck_motor_count(self, system: System) -> Int {
+  system.rooms.count(room => @is_stuck(room.index)) + if @is_fan_stuck() { 1 } else { 0 }
+}
+
 // How often a room has gone from too little air to too much, or back.
 pub fn History.reversals(self, system: System, room: Room) -> Int {
   var misses = List<Level>()

@@ -41,16 +41,19 @@ fn section(system: System, attempt: Attempt) -> Text {
   if attempt.abandoned is some(reason)
       and not judging.is_on_target(system, attempt.history.latest()) {
     text.add("Abandoned, because {explain(reason)}.\n")
-    text.add(
-      if attempt.history.best(system) is none {
-        "There are no measured settings to go back to.\n"
-      } else {
-        "Left at the best measured settings that can still be reached.\n"
-      }
-    )
+    text.add("{where_left(system, attempt.history)}\n")
   }
 
   text
+}
+
+fn where_left(system: System, past: History) -> Str {
+  best = past.best(system) else return "There are no measured settings to go back to."
+  if best.reached == past.latest().reached {
+    "Left at the best measured settings that can still be reached."
+  } else {
+    "NOT left at the best measured settings, because a stuck motor kept slipping."
+  }
 }
 
 table explain(reason: Reason) -> Str {

@@ -26,3 +26,13 @@ test "a stuck fan is named, at the speed that it really has" {
   round.reached.speed = 45
   expect section(cottage().systems[1], Attempt(round)).starts_with("Extract: fan stuck at 45%,")
 }
+
+test "the sheet only says that a system is at its best settings if it is" {
+  extract = cottage().systems[1]
+  var past = History(bathroom_round(50, 50, none))
+  expect where_left(extract, past).starts_with("There are no measured settings")
+  past.add(bathroom_round(40, 40, 55))
+  expect where_left(extract, past).starts_with("Left at the best")
+  past.add(bathroom_round(20, 20, 30))
+  expect where_left(extract, past).starts_with("NOT left at the best")
+}

@@ -8,8 +8,11 @@ import ./settings { Settings }
 
 pub type Motor = fan | valve(room: Size)
 
-// From a round on, one motor stays where it is, whatever it's told.
-pub data Breakdown { system: Size, motor: Motor, from_round: Int }
+pub type Position = Int where 1 <= it <= 50  // This suits any fan or valve in the cottage.
+
+// From a round on, one motor ignores what it's told. It stays where it is, or else slips to another
+// of `slips_to` in each round.
+pub data Breakdown { system: Size, motor: Motor, from_round: Int, slips_to: List<Position> = [] }
 
 pub shared type UnreliableRig { plants: List<Plant> }
 
@@ -37,7 +40,9 @@ pub fn true_flows(system: System, settings: Settings) -> List<Flow> {
 
 // Where a motor ends up when it's sent from one position to another.
 fn Plant.landing(self, motor: Motor, from: Int, to: Int) -> Int {
-  if @breakdowns.any(each => each.motor == motor and each.from_round <= @round) { from } else { to }
+  broken = @breakdowns.first_where(each => each.motor == motor and each.from_round <= @round)
+    else return to
+  if broken.slips_to.is_empty() { from } else { broken.slips_to[@round % broken.slips_to.size] }
 }
 
 pub UnreliableRig is Rig {
