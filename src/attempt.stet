@@ -33,11 +33,22 @@ pub spec fn Attempt.may_be_left(self, system: System) -> Bool {
   if @history.best(system) is some(best) { best.reached == latest.reached } else { true }
 }
 
+// The most times that a system is sent back, which is if its fan and all its valves stick.
+pub spec fn most_returns(system: System) -> Int { 3 + 1 + system.rooms.size }
+
 // Returns the settings for another round, or none if the system should be left as it is. With a
 // `stop`, no new settings are tried.
 pub fn Attempt.next_settings(edit self, system: System, stop: Reason?) -> Settings? {
   claim identical(@history, old @history)
   claim if result is none { @may_be_left(system) }
+
+  // After a stop, a system only goes back to its best settings, and only so many times.
+  claim if stop is not none and result is some(settings) {
+    @history.best(system) is some(best) and settings == best.reached and @returns > old @returns
+  }
+
+  claim @returns == old @returns
+    or (@returns == old @returns + 1 and @returns <= most_returns(system) and result is not none)
 
   if judging.is_on_target(system, @history.latest()) { return none }
   if @abandoned is none {

@@ -1,7 +1,7 @@
 // The run: rounds in which all the duct systems are moved and measured side by side.
 import tasks
-import ./attempt { Attempt, Reason }
-import ./house { House }
+import ./attempt { Attempt, Reason, most_returns }
+import ./house { House, System }
 import ./judging
 import ./measuring { Measurement }
 import ./pace { Pace }
@@ -25,6 +25,10 @@ pub fn Run.is_balanced(self, home: House) -> Bool {
 pub fn balance(home: House, max_rounds: Int, pace: Pace, on_round: fn(Run)) -> Run {
   claim every at in 0..home.systems.size { result.attempts[at].may_be_left(home.systems[at]) }
 
+  // Whatever the motors do, the rounds run out.
+  claim measure_all.calls.size
+    <= max(max_rounds, 1) + home.systems.sum(system => most_returns(system))
+
   as_found = home.systems.map(system => measuring.positions(system))
   var run = Run {
     attempts: measure_all(home, as_found, pace).map(first => Attempt(first)),
@@ -32,14 +36,39 @@ pub fn balance(home: House, max_rounds: Int, pace: Pace, on_round: fn(Run)) -> R
   }
 
   loop {
+    invariant measure_all.calls.size == run.rounds
+    invariant run.rounds <= max(max_rounds, 1) + run.returns()
+    invariant run.is_within_returns(home)
+
     on_round(run)
     settings = run.next_settings(home, reason_to_stop(run.rounds, max_rounds)) else return run
+    proof returns_are_limited(home.systems, run.attempts)
     run.record(measure_all(home, settings, pace))
+  }
+}
+
+spec fn Run.returns(self) -> Int { @attempts.sum(each => each.returns) }
+
+spec fn Run.is_within_returns(self, home: House) -> Bool {
+  @attempts.size == home.systems.size
+    and every at, each in @attempts { each.returns <= most_returns(home.systems[at]) }
+}
+
+proof fn returns_are_limited(systems: [System], attempts: [Attempt]) {
+  require attempts.size == systems.size
+  require every at, each in attempts { each.returns <= most_returns(systems[at]) }
+  claim attempts.sum(each => each.returns) <= systems.sum(system => most_returns(system))
+
+  if systems.size > 0 {
+    returns_are_limited(systems[..systems.size - 1], attempts[..attempts.size - 1])
   }
 }
 
 fn Run.record(edit self, round: [Measurement]) {
   require round.size == @attempts.size
+  claim @attempts.size == old @attempts.size and @rounds == old @rounds + 1
+  claim every at in 0..round.size { @attempts[at].returns == (old @attempts)[at].returns }
+  claim @returns() == (old self).returns()
 
   for at, measurement in round { @attempts[at].record(measurement) }
 
@@ -62,11 +91,21 @@ fn Run.next_settings(edit self, home: House, stop: Reason?) -> List<Settings>? {
     every at in 0..home.systems.size { @attempts[at].may_be_left(home.systems[at]) }
   }
 
+  claim terminates
+  claim @rounds == old @rounds
+  claim if (old self).is_within_returns(home) { @is_within_returns(home) }
+  claim @returns() >= (old self).returns()
+  claim if stop is not none and result is not none { @returns() > (old self).returns() }
+
   var settings = List<Settings>(), is_finished = true
   for at, system in home.systems {
     invariant if is_finished {
       every i in 0..at { @attempts[i].may_be_left(home.systems[i]) }
     }
+
+    invariant @returns() >= (old self).returns()
+    invariant if stop is not none and not is_finished { @returns() > (old self).returns() }
+    invariant if (old self).is_within_returns(home) { @is_within_returns(home) }
 
     next = @attempts[at].next_settings(system, stop)
     if next is not none { is_finished = false }
