@@ -3,8 +3,9 @@ import sim
 import ./plan { Flow, Speed }
 import ./rig { Rig }
 import ./samples { cottage, cottage_with, simulated }
+import ./settings { Motor }
 import ./simulator { FaultKind }
-import ./unreliable { Breakdown, Motor, Position, UnreliableRig, true_flows }
+import ./unreliable { Breakdown, Position, UnreliableRig, true_flows }
 
 fn run_on(
   home: House,

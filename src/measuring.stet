@@ -4,7 +4,7 @@ import ./house { Room, System }
 import ./pace { Pace }
 import ./plan { Flow }
 import ./rig { Rig }
-import ./settings { Settings }
+import ./settings { Motor, Settings }
 
 const stall_seconds = 10  // A motor that gets no closer for this long isn't waited for.
 const samples_per_reading = 10
@@ -58,22 +58,75 @@ fn settle_and_read(system: System, commanded: Settings, pace: Pace) -> Measureme
 }
 
 fn wait_for_motors(system: System, commanded: Settings, pace: Pace) {
+  claim wait_for_motor(system, Motor.fan, commanded, pace) returned _
+  claim every at in 0..system.rooms.size {
+    wait_for_motor(system, Motor.valve(at), commanded, pace) returned _
+  }
+
   _ = tasks.all(
-    () => wait_for_motor(commanded.speed, pace, () => Rig.fan_speed(system)),
+    () => wait_for_motor(system, :fan, commanded, pace),
     () => tasks.each_index(system.rooms.size, at => {
-      wait_for_motor(commanded.steps[at], pace, () => Rig.valve_step(system.rooms[at]))
+      wait_for_motor(system, :valve(at), commanded, pace)
     }),
   )
 }
 
+// Takes a motor's distance from its goal at each look. It has stopped if it has arrived, or if the
+// last 10 looks found it no closer than the look before them.
+spec fn has_stopped(distances: [Int?]) -> Bool {
+  size = distances.size
+  size > 0 and distances[size - 1] == 0
+    or size > 10
+      and distances[size - 11] is some(closest)
+      and every at in size - 10..size { distances[at] is some(distance) and distance >= closest }
+}
+
 // Waits until a motor has arrived or stalled.
-fn wait_for_motor(goal: Int, pace: Pace, position: fn() -> Int) {
-  var closest = (goal - position()).abs(), idle_seconds = 0
+fn wait_for_motor(system: System, motor: Motor, commanded: Settings, pace: Pace) {
+  claim has_stopped(distance_left.calls.map(call => call.result))
+
+  // It looks at this motor, once a second.
+  claim before distance_left(on, seen, goal) {
+    identical(on, system) and seen == motor and goal == commanded
+  }
+
+  claim before Pace.wait(used, seconds) { used == pace and seconds == 1 }
+  claim before distance_left(_, _, _) { Pace.wait.calls.size == distance_left.calls.size }
+
+  // Even a motor that hunts back and forth can only get closer so many times.
+  claim distance_left.calls.size <= 1 + 10 * 10_000
+
+  var closest = distance_left(system, motor, commanded), idle_seconds = 0
   while closest > 0 and idle_seconds < stall_seconds {
+    invariant 0 <= idle_seconds <= 10 and idle_seconds < distance_left.calls.size and closest >= 0
+    invariant Pace.wait.calls.size + 1 == distance_left.calls.size
+    invariant distance_left.calls.size <= 1 + 10 * (10_000 - closest) + idle_seconds
+    invariant if closest == 0 { idle_seconds == 0 }
+    invariant distance_left.calls[distance_left.calls.size - 1 - idle_seconds].result == closest
+    invariant every at in distance_left.calls.size - idle_seconds..distance_left.calls.size {
+      distance_left.calls[at].result is some(distance) and distance >= closest
+    }
+
     pace.wait(1)
-    distance = (goal - position()).abs()
+    distance = distance_left(system, motor, commanded)
     idle_seconds = if distance < closest { 0 } else { idle_seconds + 1 }
     closest = min(closest, distance)
+  }
+}
+
+fn distance_left(system: System, motor: Motor, commanded: Settings) -> Int {
+  claim match motor {
+    :fan => any Rig.fan_speed(asked) returned speed {
+      identical(asked, system) and result == (commanded.speed - speed).abs()
+    }
+    :valve(at) => any Rig.valve_step(asked) returned step {
+      asked == system.rooms[at] and result == (commanded.steps[at] - step).abs()
+    }
+  }
+
+  match motor {
+    :fan => (commanded.speed - Rig.fan_speed(system)).abs()
+    :valve(at) => (commanded.steps[at] - Rig.valve_step(system.rooms[at])).abs()
   }
 }
 

@@ -85,11 +85,7 @@ test "steady samples don't count if a valve or the fan moved meanwhile" {
 }
 
 test "a motor that hunts back and forth isn't waited for forever" {
-  var polls = 0
-  wait_for_motor(9, Pace.start(1), () => {
-    polls += 1
-    polls % 2
-  })
-
-  expect polls == 11
+  for poll in 1..=11 { Rig.valve_step.answer_next(poll % 2) }
+  wait_for_motor(supply(), :valve(1), throttled(), Pace.start(1))
+  expect Rig.valve_step.calls.size == 11
 }

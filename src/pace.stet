@@ -1,5 +1,6 @@
 // The house's own time, which can run faster than the clock so that nobody waits for simulated air.
 import tasks
+import ./plan { SettleSeconds }
 
 pub type Speedup = Int where 1 <= it <= 1_000_000
 
@@ -9,11 +10,17 @@ pub fn Pace.start(speedup: Speedup) -> Pace { Pace { began: Clock.monotonic(), s
 
 pub fn Pace.elapsed(self) -> Duration { (Clock.monotonic() - @began) * @speedup }
 
-// Waits for at least this much of the house's time. A cancel doesn't cut the wait short, since the
-// air wouldn't settle any sooner.
-pub fn Pace.wait(self, seconds: Int) {
-  real_time = (seconds * 1s).micros().ceil_div(@speedup) * 1us
-  _ = tasks.uncanceled(forever, () => tasks.sleep(real_time))
+// Waits for at least this much of the house's time.
+pub fn Pace.wait(self, seconds: SettleSeconds) {
+  claim any sleep_in_full(time) returned _ { time.micros() * @speedup >= seconds * 1_000_000 }
+
+  sleep_in_full((seconds * 1s).micros().ceil_div(@speedup) * 1us)
+}
+
+// A cancel doesn't cut this short, since the air wouldn't settle any sooner.
+fn sleep_in_full(time: Duration) {
+  ended = tasks.uncanceled(forever, () => tasks.sleep(time))
+  if ended is not :woke { panic("an uncanceled sleep runs its course") }
 }
 
 test "a wait is never shorter than was asked, even past a deadline" (speedup: Speedup) {

@@ -1,6 +1,8 @@
 import ./house { System }
 import ./plan { Speed, Step }
 
+pub type Motor = fan | valve(room: Size)
+
 // The position of one system's fan, and of the valve in each of its rooms.
 pub data Settings { speed: Speed, steps: List<Step> }
 

@@ -4,9 +4,7 @@ import ./airflow { Network, opening }
 import ./house { House, Room, System }
 import ./plan { Flow, Speed, Step }
 import ./rig { Rig }
-import ./settings { Settings }
-
-pub type Motor = fan | valve(room: Size)
+import ./settings { Motor, Settings }
 
 pub type Position = Int where 1 <= it <= 50  // This suits any fan or valve in the cottage.
 
