@@ -18,6 +18,11 @@ import ./simulator { Fault, FaultKind, Simulator }
 // Every sample is taken by the one function that first waits for things to settle.
 claim never uses Rig.sample_flow except [measuring.settle_and_read]
 
+// Nothing else can move a motor, whether during a reading or after the last one.
+claim never uses Rig.move_valve except [measuring.command_motors]
+claim never uses Rig.set_fan except [measuring.command_motors]
+claim never uses measuring.command_motors except [measuring.measure]
+
 type Rounds = Int where it >= 1
 
 // Balances a house's ventilation, on simulated valves.

@@ -19,14 +19,28 @@ pub data Measurement { commanded: Settings, reached: Settings, readings: Reading
 pub type Readings = steady(flows: List<Flow>) | unsteady(rooms: List<Size>)
 
 pub fn positions(system: System) -> Settings {
+  claim any Rig.fan_speed(asked) returned speed {
+    identical(asked, system) and speed == result.speed
+  }
+
+  claim result.steps.size == system.rooms.size
+  claim every at, room in system.rooms {
+    any Rig.valve_step(asked) returned step { asked == room and step == result.steps[at] }
+  }
+
   Settings { speed: Rig.fan_speed(system), steps: system.rooms.map(room => Rig.valve_step(room)) }
 }
 
 pub fn measure(system: System, wanted: Settings, pace: Pace) -> Measurement {
-  commanded = wanted.within_limits(system)
-  Rig.set_fan(system, commanded.speed)
-  for at, room in system.rooms { Rig.move_valve(room, commanded.steps[at]) }
+  // Every motor is told where to go before the waiting starts, and the measurement says where.
+  claim result.commanded == wanted.within_limits(system)
+  claim command_motors(system, result.commanded) returned _
+  claim before command_motors(_, _) { settle_and_read never called }
 
+  claim last settle_and_read(system) returned measured and measured == result
+
+  commanded = wanted.within_limits(system)
+  command_motors(system, commanded)
   var measurement = settle_and_read(system, commanded, pace)
   for _ in 1..tries_to_settle {
     if measurement.readings is :steady(_) { break }
@@ -36,10 +50,23 @@ pub fn measure(system: System, wanted: Settings, pace: Pace) -> Measurement {
   measurement
 }
 
+fn command_motors(system: System, commanded: Settings) {
+  proved require commanded.is_within_limits(system)
+  claim Rig.set_fan.calls.size == 1 and Rig.set_fan(system, commanded.speed) called
+  claim Rig.move_valve.calls.size == system.rooms.size
+  claim every at, call in Rig.move_valve.calls {
+    call.args.room == system.rooms[at] and call.args.step == commanded.steps[at]
+  }
+
+  Rig.set_fan(system, commanded.speed)
+  for at, room in system.rooms { Rig.move_valve(room, commanded.steps[at]) }
+}
+
 fn settle_and_read(system: System, commanded: Settings, pace: Pace) -> Measurement {
   // No room is sampled until the motors have stopped, and the air has then had its time.
+  claim before positions(_) { wait_for_motors(system, commanded, pace) returned _ }
   claim before wait_for_air(_, _) { wait_for_motors returned _ and positions returned _ }
-  claim before Rig.sample_flow(_) { wait_for_air returned _ }
+  claim before Rig.sample_flow(_) { wait_for_air(system, pace) returned _ }
   claim Rig.move_valve never called and Rig.set_fan never called
 
   // Readings are only kept if the motors were in the same place before and after.
@@ -47,10 +74,30 @@ fn settle_and_read(system: System, commanded: Settings, pace: Pace) -> Measureme
     positions.calls.size == 2 and every positions(_) returned seen { seen == result.reached }
   }
 
+  claim before wait_for_air(_, _) { positions.calls.size == 1 }
+  claim before positions(_) {
+    if positions called {
+      every room in system.rooms { read_room(room, pace) returned _ }
+    }
+  }
+
+  claim last positions(system) returned seen and seen == result.reached
+  claim result.commanded == commanded
+
+  // Each room's reading comes from its own samples.
+  claim if result.readings is :steady(flows) {
+    flows.size == system.rooms.size and every at, room in system.rooms {
+      any read_room(asked, _) returned flow { asked == room and flow == flows[at] }
+    }
+  }
+
   wait_for_motors(system, commanded, pace)
   stopped = positions(system)
   wait_for_air(system, pace)
-  flows = tasks.map(system.rooms, room => steady_flow(take_samples(room, pace)))
+  flows = tasks.map(system.rooms, room => read_room(room, pace))
+  prove every at, room in system.rooms {
+    any read_room(asked, _) returned flow { asked == room and flow == flows[at] }
+  }
 
   // A motor that had stalled may have broken free since.
   reached = positions(system)
@@ -131,20 +178,51 @@ fn distance_left(system: System, motor: Motor, commanded: Settings) -> Int {
 }
 
 fn wait_for_air(system: System, pace: Pace) {
-  claim Pace.wait(seconds: system.settle_seconds) returned _
+  claim Pace.wait(pace, system.settle_seconds) returned _
 
   pace.wait(system.settle_seconds)
 }
 
+fn read_room(room: Room, pace: Pace) -> Flow? {
+  claim last take_samples(room, pace) returned samples and result == steady_flow(samples)
+
+  steady_flow(take_samples(room, pace))
+}
+
 fn take_samples(room: Room, pace: Pace) -> List<Flow> {
+  // There are 10 samples of this room, a second apart.
+  claim result.size == 10 and Rig.sample_flow.calls.size == 10
+  claim every at, call in Rig.sample_flow.calls {
+    call.args.room == room and call.result == result[at]
+  }
+
+  claim before Pace.wait(used, seconds) { used == pace and seconds == 1 }
+  claim before Rig.sample_flow(_) { Pace.wait.calls.size == Rig.sample_flow.calls.size + 1 }
+
   List.filled_by(samples_per_reading, _ => {
     pace.wait(1)
     Rig.sample_flow(room)
   })
 }
 
+// No two samples are further apart than 0.2 m³/h, or else than 2% of the reading.
+spec fn agree(samples: [Flow], reading: Flow) -> Bool {
+  every a in samples {
+    every b in samples {
+      a.units - b.units <= 2 or (a.units - b.units) * 100 <= reading.units * 2
+    }
+  }
+}
+
 // Returns the mean of the samples, if they agree.
 fn steady_flow(samples: [Flow]) -> Flow? {
+  claim if samples.is_empty() {
+    result is none
+  } else {
+    mean = samples.sum().div(samples.size, :half_even)
+    result == if agree(samples, mean) { some(mean) } else { none }
+  }
+
   spread = (try samples.max()) - (try samples.min())
   mean = samples.sum().div(samples.size, :half_even)
   if spread <= sensor_jitter or spread * 100 <= mean * steady_percent { mean } else { none }
@@ -153,6 +231,9 @@ fn steady_flow(samples: [Flow]) -> Flow? {
 // Takes the positions from before the wait for the air, and from after the last sample.
 fn accept_readings(before: Settings, flows: [Flow?], after: Settings) -> Readings {
   claim (result is :steady(_)) == (before == after and flows.all(flow => flow is not none))
+  claim if result is :steady(kept) {
+    kept.size == flows.size and every at, flow in flows { flow == kept[at] }
+  }
 
   if before == after and flows.all(flow => flow is not none) {
     return :steady(flows.filter_map(flow => flow))

@@ -6,14 +6,16 @@ pub type Motor = fan | valve(room: Size)
 // The position of one system's fan, and of the valve in each of its rooms.
 pub data Settings { speed: Speed, steps: List<Step> }
 
+pub spec fn Settings.is_within_limits(self, system: System) -> Bool {
+  system.fan.min_speed <= @speed <= system.fan.max_speed
+    and @steps.size == system.rooms.size
+    and every at, room in system.rooms { room.min_step <= @steps[at] <= room.max_step }
+}
+
 // Returns the nearest settings that may be commanded. A valve can be found, or stick, outside its
 // limits, so even "stay where you are" has to go through this.
 pub fn Settings.within_limits(self, system: System) -> Settings {
-  claim system.fan.min_speed <= result.speed <= system.fan.max_speed
-  claim result.steps.size == system.rooms.size
-  claim every at in 0..system.rooms.size {
-    system.rooms[at].min_step <= result.steps[at] <= system.rooms[at].max_step
-  }
+  claim result.is_within_limits(system)
 
   Settings {
     speed: @speed.clamp(system.fan.min_speed, system.fan.max_speed),
