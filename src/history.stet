@@ -8,20 +8,41 @@ pub type History { pub readonly rounds: List<Measurement> } where rounds.size > 
 
 pub fn History.new(take first: Measurement) -> History { History { rounds: [first] } }
 
-pub fn History.add(edit self, take measurement: Measurement) { @rounds.push(measurement) }
+pub fn History.add(edit self, take measurement: Measurement) {
+  claim @rounds == old @rounds + [measurement]
 
-pub fn History.latest(self) -> read Measurement { @rounds[@rounds.size - 1] }
+  @rounds.push(measurement)
+}
+
+pub fn History.latest(self) -> read Measurement {
+  claim @rounds.last() == result
+
+  @rounds[@rounds.size - 1]
+}
 
 // A valve that has once failed to arrive isn't relied on again.
 pub fn History.is_stuck(self, room: Int) -> Bool {
+  claim result == any round in @rounds {
+    round.reached.steps.get(room) != round.commanded.steps.get(room)
+  }
+
+  // A valve that isn't where it was last sent never passes for a sound one.
+  claim result or @latest().reached.steps[room] == @latest().commanded.steps[room]
+
   @rounds.any(round => round.reached.steps[room] != round.commanded.steps[room])
 }
 
 pub fn History.is_fan_stuck(self) -> Bool {
+  claim result == any round in @rounds { round.reached.speed != round.commanded.speed }
+
   @rounds.any(round => round.reached.speed != round.commanded.speed)
 }
 
 pub fn History.stuck_motor_count(self, system: System) -> Int {
+  claim result
+    == range_list(0, system.rooms.size).count(at => @is_stuck(at))
+      + if @is_fan_stuck() { 1 } else { 0 }
+
   system.rooms.count(room => @is_stuck(room.index)) + if @is_fan_stuck() { 1 } else { 0 }
 }
 
@@ -70,10 +91,17 @@ pub fn History.best(self, system: System) -> Measurement? {
     }
   }
 
+  // Readings that were just taken are never passed over as out of reach.
+  claim if @latest().readings is :steady(_) {
+    result is some(best) and score(system, best) <= score(system, @latest())
+  }
+
   @rounds.filter(round => @can_restore(round)).reversed().min_by(round => score(system, round))
 }
 
 fn score(system: System, round: Measurement) -> (Int, Int) {
+  claim round.readings is :steady(flows) and result == judging.score(system, flows)
+
   :steady(flows) = round.readings else panic("only a round with readings is scored")
   judging.score(system, flows)
 }

@@ -5,6 +5,7 @@ import unicode
 import ./plan { Fan, SettleSeconds, Step, Target, Tolerance }
 
 pub type House { pub readonly name: Text, pub readonly systems: List<System> }
+  claim every at, system in @systems { system.index == at }
 
 // One fan, with all the ducts and rooms that share its air.
 pub type System {
@@ -16,6 +17,8 @@ pub type System {
   pub readonly ducts: List<Duct> = [],  // Each duct comes before its branches.
   pub readonly rooms: List<Room> = [],
 }
+  // Steps and flows are looked up by a room's index, so no room may have another's.
+  claim every at, room in @rooms { room.index == at and room.system == @index }
 
 // A duct with no parent starts at the fan.
 pub data Duct { parent: Size?, length_m: F64, diameter_mm: Int }
@@ -77,6 +80,8 @@ pub fn House.parse(source: [u8]) -> House {
 }
 
 fn System.add_duct(edit self, duct: plan.Duct, parent: Size?) {
+  claim @index == old @index
+
   index = @ducts.size
   @ducts.push(Duct { parent, length_m: duct.length, diameter_mm: duct.diameter })
   if duct.room is some(room) {

@@ -36,8 +36,14 @@ pub fn is_on_target(system: System, measurement: Measurement) -> Bool {
   rooms_off_target(system, flows).is_empty()
 }
 
+pub spec fn count_out_of_tolerance(system: System, flows: [Flow]) -> Int {
+  range_list(0, min(flows.size, system.rooms.size))
+    .count(at => not is_within(flows[at], system.rooms[at].target, system.tolerance))
+}
+
 pub fn rooms_off_target(system: System, flows: [Flow]) -> List<Size> {
   require flows.size == system.rooms.size
+  claim result.size == count_out_of_tolerance(system, flows)
 
   var rooms = List<Size>()
   for at, room in system.rooms {
@@ -59,12 +65,56 @@ pub fn is_balanced(home: House, round: [Measurement]) -> Bool {
   true
 }
 
+// A room's error in millionths of its target, rounded down. Too much air counts as too little does.
+spec fn error(flow: Flow, target: Target) -> Int {
+  max(flow.units - target.units, target.units - flow.units) * 1_000_000 / target.units
+}
+
 // Lower is better: first the number of rooms out of tolerance, and then the sum of all the rooms'
 // errors, each in millionths of its target.
 pub fn score(system: System, flows: [Flow]) -> (Int, Int) {
+  require flows.size == system.rooms.size
+  claim result.0 == count_out_of_tolerance(system, flows)
+  claim result.1 == range_list(0, flows.size).sum(at => error(flows[at], system.rooms[at].target))
+
   total_error = system.rooms.sum(room => {
     (flows[room.index] - room.target).abs().units * 1_000_000 / room.target.units
   })
 
   (rooms_off_target(system, flows).size, total_error)
+}
+
+// The score never prefers readings that miss to readings that are on target.
+pub proof fn on_target_scores_best(system: System, good: [Flow], bad: [Flow]) {
+  require good.size == system.rooms.size and bad.size == system.rooms.size
+  require every at, room in system.rooms { is_within(good[at], room.target, system.tolerance) }
+  require any at, room in system.rooms { not is_within(bad[at], room.target, system.tolerance) }
+  claim score(system, good) < score(system, bad)
+}
+
+// Nor does it prefer readings in which no room is any closer to its target.
+pub proof fn closer_never_scores_worse(system: System, near: [Flow], far: [Flow]) {
+  require near.size == system.rooms.size and far.size == system.rooms.size
+  require every at, room in system.rooms {
+    (near[at].units - room.target.units).abs() <= (far[at].units - room.target.units).abs()
+  }
+
+  claim score(system, near) <= score(system, far)
+
+  prove every at, room in system.rooms {
+    error(near[at], room.target) <= error(far[at], room.target)
+  }
+
+  prove every at, room in system.rooms {
+    is_within(near[at], room.target, system.tolerance)
+      or not is_within(far[at], room.target, system.tolerance)
+  }
+
+  prove count_out_of_tolerance(system, near) <= count_out_of_tolerance(system, far)
+
+  sum_le(
+    range_list(0, near.size),
+    at => error(near[at], system.rooms[at].target),
+    at => error(far[at], system.rooms[at].target),
+  )
 }

@@ -16,6 +16,7 @@ pub spec fn Settings.is_within_limits(self, system: System) -> Bool {
 // limits, so even "stay where you are" has to go through this.
 pub fn Settings.within_limits(self, system: System) -> Settings {
   claim result.is_within_limits(system)
+  claim if @is_within_limits(system) { result == self }
 
   Settings {
     speed: @speed.clamp(system.fan.min_speed, system.fan.max_speed),
