@@ -47,8 +47,12 @@ pub fn Attempt.next_settings(edit self, system: System, stop: Reason?) -> Settin
     @history.best(system) is some(best) and settings == best.reached and @returns > old @returns
   }
 
+  claim if @returns != old @returns {
+    @history.best(system) is some(best) and result == best.reached
+  }
+
   claim @returns == old @returns
-    or (@returns == old @returns + 1 and @returns <= most_returns(system) and result is not none)
+    or (@returns == old @returns + 1 and @returns <= most_returns(system))
 
   if judging.is_on_target(system, @history.latest()) { return none }
   if @abandoned is none {

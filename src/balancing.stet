@@ -25,6 +25,20 @@ pub fn Run.is_balanced(self, home: House) -> Bool {
 pub fn balance(home: House, max_rounds: Int, pace: Pace, on_round: fn(Run)) -> Run {
   claim every at in 0..home.systems.size { result.attempts[at].may_be_left(home.systems[at]) }
 
+  // The histories hold just what was measured, round by round, up to the last time that anything
+  // moved.
+  claim result.rounds == measure_all.calls.size and result.attempts.size == home.systems.size
+  claim every number, call in measure_all.calls {
+    call.result is some(round) and result.has_round(number, round)
+  }
+
+  // Each round after the first has the settings that were last chosen.
+  claim before measure_all(_, settings, _) {
+    if measure_all called {
+      last Run.next_settings returned some(chosen) and chosen == settings
+    }
+  }
+
   // Whatever the motors do, the rounds run out.
   claim measure_all.calls.size
     <= max(max_rounds, 1) + home.systems.sum(system => most_returns(system))
@@ -37,6 +51,10 @@ pub fn balance(home: House, max_rounds: Int, pace: Pace, on_round: fn(Run)) -> R
 
   loop {
     invariant measure_all.calls.size == run.rounds
+    invariant every number, call in measure_all.calls {
+      call.result is some(round) and run.has_round(number, round)
+    }
+
     invariant run.rounds <= max(max_rounds, 1) + run.returns()
     invariant run.is_within_returns(home)
 
@@ -45,6 +63,12 @@ pub fn balance(home: House, max_rounds: Int, pace: Pace, on_round: fn(Run)) -> R
     proof returns_are_limited(home.systems, run.attempts)
     run.record(measure_all(home, settings, pace))
   }
+}
+
+spec fn Run.has_round(self, number: Int, round: [Measurement]) -> Bool {
+  0 <= number < @rounds
+    and round.size == @attempts.size
+    and every at, each in @attempts { each.history.rounds[number] == round[at] }
 }
 
 spec fn Run.returns(self) -> Int { @attempts.sum(each => each.returns) }
@@ -69,6 +93,9 @@ fn Run.record(edit self, round: [Measurement]) {
   claim @attempts.size == old @attempts.size and @rounds == old @rounds + 1
   claim every at in 0..round.size { @attempts[at].returns == (old @attempts)[at].returns }
   claim @returns() == (old self).returns()
+  claim every at in 0..round.size {
+    @attempts[at].history.rounds == (old @attempts)[at].history.rounds + [round[at]]
+  }
 
   for at, measurement in round { @attempts[at].record(measurement) }
 
@@ -92,7 +119,18 @@ fn Run.next_settings(edit self, home: House, stop: Reason?) -> List<Settings>? {
   }
 
   claim terminates
-  claim @rounds == old @rounds
+  claim @rounds == old @rounds and @attempts.size == old @attempts.size
+  claim every at, each in @attempts { each.history == (old @attempts)[at].history }
+
+  // A system that's counted as sent back is really given its best settings.
+  claim every at, system in home.systems {
+    if @attempts[at].returns != (old @attempts)[at].returns {
+      result is some(settings)
+        and @attempts[at].history.best(system) is some(best)
+        and settings[at] == best.reached
+    }
+  }
+
   claim if (old self).is_within_returns(home) { @is_within_returns(home) }
   claim @returns() >= (old self).returns()
   claim if stop is not none and result is not none { @returns() > (old self).returns() }
@@ -107,6 +145,16 @@ fn Run.next_settings(edit self, home: House, stop: Reason?) -> List<Settings>? {
     invariant if stop is not none and not is_finished { @returns() > (old self).returns() }
     invariant if (old self).is_within_returns(home) { @is_within_returns(home) }
 
+    invariant settings.size == at
+    invariant every i in at..@attempts.size { @attempts[i].returns == (old @attempts)[i].returns }
+    invariant every i in 0..at {
+      if @attempts[i].returns != (old @attempts)[i].returns {
+        not is_finished
+          and @attempts[i].history.best(home.systems[i]) is some(best)
+          and settings[i] == best.reached
+      }
+    }
+
     next = @attempts[at].next_settings(system, stop)
     if next is not none { is_finished = false }
     settings.push(next else @attempts[at].history.latest().reached)
@@ -116,5 +164,12 @@ fn Run.next_settings(edit self, home: House, stop: Reason?) -> List<Settings>? {
 }
 
 fn measure_all(home: House, settings: [Settings], pace: Pace) -> List<Measurement> {
+  claim result.size == home.systems.size
+  claim every at, system in home.systems {
+    any measuring.measure(asked, wanted, _) returned measured {
+      identical(asked, system) and wanted == settings[at] and measured == result[at]
+    }
+  }
+
   tasks.map_index(home.systems.size, at => measuring.measure(home.systems[at], settings[at], pace))
 }

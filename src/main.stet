@@ -22,6 +22,8 @@ claim never uses Rig.sample_flow except [measuring.settle_and_read]
 claim never uses Rig.move_valve except [measuring.command_motors]
 claim never uses Rig.set_fan except [measuring.command_motors]
 claim never uses measuring.command_motors except [measuring.measure]
+claim never uses measuring.measure except [balancing.measure_all]
+claim never uses balancing.measure_all except [balancing.balance]
 
 type Rounds = Int where it >= 1
 
