@@ -25,6 +25,9 @@ claim never uses measuring.command_motors except [measuring.measure]
 claim never uses measuring.measure except [balancing.measure_all]
 claim never uses balancing.measure_all except [balancing.balance]
 
+// Only the sheet, or the help, goes to standard output.
+claim never uses Stdout except [balance_and_print, cli.read, cli.report]
+
 type Rounds = Int where it >= 1
 
 // Balances a house's ventilation, on simulated valves.
@@ -69,6 +72,16 @@ fn report_error(exit_code: u8, message: Str) -> u8 {
 }
 
 fn balance_and_print(home: House, faults: [Fault], options: Options) -> u8 {
+  // The sheet and the exit code are both those of the one run.
+  claim balancing.balance.calls.size == 1
+  claim result == 3 or any balancing.balance(balanced, _, _, _) returned run {
+    identical(balanced, home)
+      and io.printed() == sheet.format(home, run).bytes
+      and result == if run.is_balanced(home) { 0 } else { 1 }
+  }
+
+  claim (result == 3) == (io.write_stdout failed _)
+
   pace = Pace.start(options.speedup)
   run = with Rig = Simulator(home, faults, options.seed, pace) {
     balancing.balance(home, options.rounds, pace, so_far => {
@@ -84,6 +97,9 @@ fn balance_and_print(home: House, faults: [Fault], options: Options) -> u8 {
 }
 
 fn main() -> u8 {
+  claim if balance_and_print called { balance_and_print returned result }
+  claim if not balance_and_print called { result == 2 or cli.report returned result }
+
   options = cli.read<Options>("airbalance") catch e { return cli.report(e) }
   home = House.parse(io.reader_or_stdin(options.plan.path()).read_all()) catch e {
     return report_error(2, "{e}")

@@ -50,6 +50,14 @@ test "a sheet that's lost exits with 3" with scenarios {
   })
 }
 
+test "a bad option exits with 2, and prints no sheet" with scenarios {
+  option = each("--rounds 0", "--speedup 0", "--fast")
+  with_tool(() => {
+    refused = run_command("cottage.json {option}")
+    expect refused.exit_code == 2 and refused.stdout == ""
+  })
+}
+
 test "a plan that can't be used exits with 2" with scenarios {
   with_tool(() => {
     expect run_command("x")
@@ -88,7 +96,8 @@ test "each round is reported on standard error" with scenarios {
 }
 
 test "a signal ends the run at the best settings, with a sheet" with scenarios {
-  (signal, exit_code) = each((unix.SignalKind.int, 130), (unix.SignalKind.term, 143))
+  (signal, exit_code) =
+    each((unix.SignalKind.int, 130), (unix.SignalKind.term, 143), (unix.SignalKind.hup, 129))
   with_tool(() => {
     // These valves make the second round worse than the first.
     process = start_command("cottage.json --speedup 1 --touchy Utility --touchy Kitchen")

@@ -9,6 +9,8 @@ import ./plan { Flow, Target }
 
 type Percent = Decimal(1)
 
+const alignments: List<unicode.Align> = [:left, :right, :right, :right, :right]
+
 pub fn progress(home: House, run: Run) -> Text {
   parts = home.systems.map(system => match run.attempts[system.index].history.latest().readings {
     :steady(flows) => {
@@ -22,6 +24,18 @@ pub fn progress(home: House, run: Run) -> Text {
 }
 
 pub fn format(home: House, run: Run) -> Text {
+  // It opens with the verdict on the last round, and then has each system's own section.
+  claim if run.is_balanced(home) {
+    result.starts_with("{home.name}: balanced after ")
+  } else {
+    result.starts_with("{home.name}: NOT BALANCED after ")
+  }
+
+  claim result.bytes.ends_with(
+    range_list(0, home.systems.size)
+      .flat_map(at => ['\n'] + section(home.systems[at], run.attempts[at]).bytes)
+  )
+
   verdict = if run.is_balanced(home) { "balanced" } else { "NOT BALANCED" }
   var sheet = "{home.name}: {verdict} after {run.rounds.with_noun("round", "rounds")}\n"
   for at, system in home.systems { sheet.add("\n{section(system, run.attempts[at])}") }
@@ -29,15 +43,13 @@ pub fn format(home: House, run: Run) -> Text {
 }
 
 fn section(system: System, attempt: Attempt) -> Text {
-  var rows: List<List<Text>> = [
-    ["Room", "Target m³/h", "Flow m³/h", "Error", "Valve", "Result", "Notes"],
-  ]
-  for room in system.rooms { rows.push(row(system, room, attempt.history)) }
+  claim result.starts_with(
+    heading(system, attempt.history)
+      + unicode.format_table(rows(system, attempt.history), alignments)
+  )
 
-  speed = attempt.history.latest().reached.speed
-  fan = if attempt.history.is_fan_stuck() { "fan stuck" } else { "fan" }
-  var text = "{system.name}: {fan} at {speed}%, tolerance ±{system.tolerance}%\n"
-  text.add(unicode.format_table(rows, [:left, :right, :right, :right, :right]))
+  var text = heading(system, attempt.history)
+  text.add(unicode.format_table(rows(system, attempt.history), alignments))
   if attempt.abandoned is some(reason)
       and not judging.is_on_target(system, attempt.history.latest()) {
     text.add("Abandoned, because {explain(reason)}.\n")
@@ -47,7 +59,34 @@ fn section(system: System, attempt: Attempt) -> Text {
   text
 }
 
+fn heading(system: System, past: History) -> Text {
+  claim if past.is_fan_stuck() {
+    result.starts_with("{system.name}: fan stuck at {past.latest().reached.speed}%")
+  } else {
+    result.starts_with("{system.name}: fan at {past.latest().reached.speed}%")
+  }
+
+  speed = past.latest().reached.speed
+  fan = if past.is_fan_stuck() { "fan stuck" } else { "fan" }
+  "{system.name}: {fan} at {speed}%, tolerance ±{system.tolerance}%\n"
+}
+
+fn rows(system: System, past: History) -> List<List<Text>> {
+  // Below the titles, every room has a row.
+  claim result.size == 1 + system.rooms.size
+  claim every at, room in system.rooms { result[1 + at] == row(system, room, past) }
+
+  var all: List<List<Text>> = [
+    ["Room", "Target m³/h", "Flow m³/h", "Error", "Valve", "Result", "Notes"],
+  ]
+  for room in system.rooms { all.push(row(system, room, past)) }
+  all
+}
+
 fn where_left(system: System, past: History) -> Str {
+  claim result.starts_with("Left at the best")
+    == (past.best(system) is some(best) and best.reached == past.latest().reached)
+
   best = past.best(system) else return "There are no measured settings to go back to."
   if best.reached == past.latest().reached {
     "Left at the best measured settings that can still be reached."
@@ -71,6 +110,22 @@ table describe(level: Level) -> Str {
 }
 
 fn row(system: System, room: Room, past: History) -> List<Text> {
+  spec latest = past.latest()
+  claim result.size >= 6 and result[0] == room.name and result[1] == "{room.target}"
+
+  // The flow and the result are the last round's, and a room with no reading never passes.
+  claim if latest.readings is :steady(flows) {
+    result[2] == "{flows[room.index]}"
+      and result[3] == percent_off(flows[room.index], room.target)
+      and (result[5] == "ok") == judging.is_within(flows[room.index], room.target, system.tolerance)
+  } else {
+    result[2] == "-" and result[5] == "NO READING"
+  }
+
+  // The step is where the valve was found, and not where it was sent.
+  claim result[4] == "{latest.reached.steps[room.index]}/{room.max_step}"
+  claim (result.size > 6 and result[6].starts_with("valve stuck")) == past.is_stuck(room.index)
+
   step = past.latest().reached.steps[room.index]
   valve = "{step}/{room.max_step}"
   var cells: List<Text> = [room.name, "{room.target}"], notes = List<Str>()

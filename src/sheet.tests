@@ -1,11 +1,29 @@
-import ./plan { Step }
+import ./balancing
+import ./measuring
+import ./pace { Pace }
+import ./plan { Step, Tolerance }
+import ./rig { Rig }
 import ./samples { bathroom_round, cottage }
+import ./unreliable { Breakdown, UnreliableRig, true_flows }
 
 test percent_off {
   1050.0, 1000 => "+5.0%"
   1050.1, 1000 => "+5.1%"
   949.9, 1000  => "-5.1%"
   20, 20       => "0.0%"
+}
+
+type Offset = Int where -2 <= it <= 2
+
+test "the printed error is within the tolerance exactly when the room is" (
+  target: Target,
+  tolerance: Tolerance,
+  offset: Offset,
+) {
+  edge = target.units * (100 + each(-1, 1) * tolerance) / 100
+  flow = Flow.units(max(edge + offset, 0))
+  expect Percent.read(percent_off(flow, target).trim_chars(ascii_set("+-%"))) is some(shown)
+    and (shown.units <= tolerance * 10) == (judging.level(flow, target, tolerance) == :ok)
 }
 
 fn bathroom_row(commanded: Step, reached: Step, flow: Flow?) -> Text {
@@ -35,4 +53,42 @@ test "the sheet only says that a system is at its best settings if it is" {
   expect where_left(extract, past).starts_with("Left at the best")
   past.add(bathroom_round(20, 20, 30))
   expect where_left(extract, past).starts_with("NOT left at the best")
+}
+
+const broken_down_sheet = """
+  Alder Cottage: NOT BALANCED after 7 rounds
+
+  Supply: fan stuck at 50%, tolerance ±5%
+  Room          Target m³/h  Flow m³/h   Error  Valve  Result  Notes
+  Living room          55.0       52.2   -5.1%  50/50  LOW     fully open
+  Study                20.0       37.3  +86.5%  50/50  HIGH    swung back and forth
+  Main bedroom         40.0       26.6  -33.5%  50/50  LOW     swung back and forth, fully open
+  Nursery              25.0       29.7  +18.8%  50/50  HIGH    swung back and forth
+  Abandoned, because the rounds ran out.
+  Left at the best measured settings that can still be reached.
+
+  Extract: fan at 57%, tolerance ±5%
+  Room      Target m³/h  Flow m³/h   Error  Valve  Result  Notes
+  Kitchen          65.0       71.1   +9.4%  45/50  HIGH    valve stuck, swung back and forth
+  Bathroom         50.0       42.4  -15.2%  43/50  LOW
+  Utility          25.0        1.3  -94.8%  17/50  LOW     swung back and forth
+  Abandoned, because the rounds ran out.
+  NOT left at the best measured settings, because a stuck motor kept slipping.
+
+  """
+
+test "the whole sheet of a house whose motors broke down" {
+  breakdowns = [
+    Breakdown { system: 0, motor: :fan, from_round: 1 },
+    Breakdown { system: 1, motor: :valve(0), from_round: 1, slips_to: [10, 45] },
+  ]
+  with Rig = UnreliableRig(cottage(), breakdowns) {
+    run = balancing.balance(cottage(), 3, Pace.start(1), _ => {})
+    expect format(cottage(), run) == broken_down_sheet
+
+    extract = cottage().systems[1]
+    left = measuring.positions(extract)
+    expect left.speed == 57 and left.steps == [45, 43, 17]
+    expect true_flows(extract, left) == [71.1, 42.4, 1.3]
+  }
 }
