@@ -10,6 +10,9 @@ const fittings_loss = 1.5  // the loss coefficient of one duct's bends and joint
 const open_valve_loss = 4.0
 const closed_opening = 0.02  // A valve leaks a little even at step 0.
 
+// Far down a tree of long, thin ducts a flow would round to 0, which the corrections divide by.
+const least_flow = 1e-100
+
 pub type Network {
   fan_pressure: F64,
   fan_resistance: F64,
@@ -77,7 +80,7 @@ pub fn Network.flows(self, speed: Int, openings: [F64]) -> List<F64> {
     drives.push(upstream * share_left(run.resistance, beyond[at]))
   }
 
-  @valves.map(valve => beyond[valve.run] * drives[valve.run])
+  @valves.map(valve => max(beyond[valve.run] * drives[valve.run], least_flow))
 }
 
 // The share of the √pressure that's left after a resistance, when this conductance follows it.

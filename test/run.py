@@ -57,6 +57,14 @@ def test_extreme_numbers():
         assert code == 1 and "NOT BALANCED" in sheet, (ducts, pressure, flow, errors)
 
 
+def test_rooms_that_get_next_to_no_air():
+    duct = room("A", 30)
+    for n in range(250):
+        duct = {"length": 10_000, "diameter": 10, "branches": [room(f"R{n}", 30, 0, 10_000), duct]}
+    code, sheet, errors = run([system("Supply", [duct])])
+    assert code == 1 and sheet.count("  LOW") == 251, errors
+
+
 def test_too_deep_a_tree():
     duct = room("A", 30)
     for _ in range(300):
@@ -76,5 +84,6 @@ def test_signal():
 test_large_building()
 test_speed_changes_nothing()
 test_extreme_numbers()
+test_rooms_that_get_next_to_no_air()
 test_too_deep_a_tree()
 test_signal()
