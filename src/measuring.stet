@@ -39,6 +39,10 @@ pub fn measure(system: System, wanted: Settings, pace: Pace) -> Measurement {
 
   claim last settle_and_read(system) returned measured and measured == result
 
+  // It gives up on a reading after three tries, and no sooner.
+  claim settle_and_read.calls.size <= 3
+  claim if result.readings is :unsteady(_) { settle_and_read.calls.size == 3 }
+
   commanded = wanted.within_limits(system)
   command_motors(system, commanded)
   var measurement = settle_and_read(system, commanded, pace)

@@ -76,6 +76,19 @@ test "one unsteady room voids the readings of its system, and of no other" {
   }
 }
 
+test "a valve that breaks free while the air settles has its system read again" {
+  sim.set_max_delay(0ms)
+  pace = Pace.start(1)
+  with Rig = simulated(cottage(), [("Study", :sticky)], pace) {
+    wanted = Settings { speed: 50, steps: [50, 48, 50, 50] }
+    measurement = measure(supply(), wanted, pace)
+    expect measurement.reached == wanted and measurement.readings is :steady(_)
+
+    // The stall, and then the air and the samples twice over.
+    expect pace.elapsed().seconds() == 10 + 2 * (20 + 10)
+  }
+}
+
 test "steady samples don't count if a valve or the fan moved meanwhile" {
   before = Settings { speed: 50, steps: [7, 9] }
   flows: List<Flow?> = [20.0, 30.0]
