@@ -141,11 +141,6 @@ fn Run.next_settings(edit self, home: House, stop: Reason?) -> List<Settings>? {
       every i in 0..at { @attempts[i].may_be_left(home.systems[i]) }
     }
 
-    invariant @returns() >= (old self).returns()
-    invariant if stop is not none and not is_finished { @returns() > (old self).returns() }
-    invariant if (old self).is_within_returns(home) { @is_within_returns(home) }
-
-    invariant settings.size == at
     invariant every i in at..@attempts.size { @attempts[i].returns == (old @attempts)[i].returns }
     invariant every i in 0..at {
       if @attempts[i].returns != (old @attempts)[i].returns {

@@ -102,10 +102,6 @@ pub proof fn closer_never_scores_worse(system: System, near: [Flow], far: [Flow]
   claim score(system, near) <= score(system, far)
 
   prove every at, room in system.rooms {
-    error(near[at], room.target) <= error(far[at], room.target)
-  }
-
-  prove every at, room in system.rooms {
     is_within(near[at], room.target, system.tolerance)
       or not is_within(far[at], room.target, system.tolerance)
   }

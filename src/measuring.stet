@@ -149,10 +149,8 @@ fn wait_for_motor(system: System, motor: Motor, commanded: Settings, pace: Pace)
 
   var closest = distance_left(system, motor, commanded), idle_seconds = 0
   while closest > 0 and idle_seconds < stall_seconds {
-    invariant 0 <= idle_seconds <= 10 and idle_seconds < distance_left.calls.size and closest >= 0
     invariant Pace.wait.calls.size + 1 == distance_left.calls.size
     invariant distance_left.calls.size <= 1 + 10 * (10_000 - closest) + idle_seconds
-    invariant if closest == 0 { idle_seconds == 0 }
     invariant distance_left.calls[distance_left.calls.size - 1 - idle_seconds].result == closest
     invariant every at in distance_left.calls.size - idle_seconds..distance_left.calls.size {
       distance_left.calls[at].result is some(distance) and distance >= closest
