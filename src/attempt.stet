@@ -19,7 +19,11 @@ pub type Attempt {
   pub readonly returns: Size = 0,  // how often it has been sent back to its best settings
 }
 
-pub fn Attempt.new(take first: Measurement) -> Attempt { Attempt { history: History(first) } }
+pub fn Attempt.new(take first: Measurement) -> Attempt {
+  claim result.returns == 0 and result.abandoned is none
+
+  Attempt { history: History(first) }
+}
 
 pub fn Attempt.record(edit self, take measurement: Measurement) { @history.add(measurement) }
 

@@ -37,7 +37,8 @@ pub fn measure(system: System, wanted: Settings, pace: Pace) -> Measurement {
   claim command_motors(system, result.commanded) returned _
   claim before command_motors(_, _) { settle_and_read never called }
 
-  claim last settle_and_read(system) returned measured and measured == result
+  claim last settle_and_read(system, result.commanded, pace) returned measured
+    and measured == result
 
   // It gives up on a reading after three tries, and no sooner.
   claim settle_and_read.calls.size <= 3
@@ -144,7 +145,7 @@ fn wait_for_motor(system: System, motor: Motor, commanded: Settings, pace: Pace)
   claim before Pace.wait(used, seconds) { used == pace and seconds == 1 }
   claim before distance_left(_, _, _) { Pace.wait.calls.size == distance_left.calls.size }
 
-  // Even a motor that hunts back and forth can only get closer so many times.
+  // Even a motor that hunts back and forth can only get closer 10,000 times, a step at a time.
   claim distance_left.calls.size <= 1 + 10 * 10_000
 
   var closest = distance_left(system, motor, commanded), idle_seconds = 0
