@@ -58,6 +58,11 @@ test "a touchy valve's swings are calmed, or else given up on" {
   expect reasons(run_on(cottage(), [("Study", :touchy)], seed: 0)) == [:swinging, none]
 }
 
+test "a sound house isn't given up on because its eased correction changes nothing" {
+  home = cottage_with(`_percent": 5`, `_percent": 3`)
+  expect run_on(home, seed: 74).is_balanced(home)
+}
+
 test "a cancel lets the round finish, and then ends the run" {
   run = tasks.limit_waits(5s, () => run_on(cottage()))
   expect run.rounds == 1 and reasons(run) == [:interrupted, :interrupted]
