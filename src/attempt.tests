@@ -1,5 +1,6 @@
+import ./house { House }
 import ./plan { Flow, Step }
-import ./samples { bathroom_round, cottage }
+import ./samples { bathroom_round, cottage, cottage_json, exact_flows }
 
 fn extract() -> System { cottage().systems[1] }
 
@@ -45,4 +46,53 @@ test "a valve that jams on the way back isn't sent there again" {
   expect attempt.next_settings(extract(), :out_of_rounds) == bathroom_round(40, 40, 55).reached
   attempt.record(bathroom_round(40, 20, 30))
   expect attempt.next_settings(extract(), :out_of_rounds) is none
+}
+
+type CoarseStep = Int where 3 <= it <= 10
+type WorkingSpeed = Int where 50 <= it <= 90
+type FewSwings = Int where 0 <= it <= 3
+
+// The extract system with valves of 10 steps, and these targets.
+fn coarse_extract(targets: [Flow]) -> System {
+  var written: Text = cottage_json
+  for at, before in [`65, "min_step": 8`, `50, "min_step": 8`, `25, "min_step": 4`] {
+    written = written.replace(before, "{targets[at]}" + `, "min_step": 0, "max_step": 10`)
+  }
+
+  House.parse(written).systems[1]
+}
+
+fn exact_round(system: System, settings: Settings) -> Measurement {
+  Measurement {
+    commanded: settings,
+    reached: settings,
+    readings: :steady(exact_flows(system, settings)),
+  }
+}
+
+test "a system that's built to plan is balanced if it can be, though its rooms have swung" (
+  speed: WorkingSpeed,
+  steps: [CoarseStep; 3],
+  start_steps: [CoarseStep; 3],
+  swings: FewSwings,
+) {
+  answer = Settings { speed, steps: steps.map(step => Step(step)) }
+  system = coarse_extract(exact_flows(coarse_extract([65, 50, 25]), answer))
+
+  // Every room has had too much air and too little, by turns.
+  var attempt = Attempt(exact_round(system, Settings { ..answer, speed: 100 }))
+  for swing in 0..swings {
+    attempt.record(exact_round(system, Settings { ..answer, speed: [20, 100][swing % 2] }))
+  }
+
+  attempt.record(exact_round(system, Settings {
+    speed,
+    steps: start_steps.map(step => Step(step)),
+  }))
+
+  while attempt.next_settings(system, none) is some(settings) {
+    attempt.record(exact_round(system, settings))
+  }
+
+  expect judging.is_on_target(system, attempt.history.latest())
 }

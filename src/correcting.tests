@@ -1,12 +1,6 @@
-import ./samples { cottage, cottage_with }
+import ./samples { cottage, cottage_with, exact_flows }
 
 fn wide_open() -> Settings { Settings { speed: 50, steps: [50, 50, 50, 50] } }
-
-// What a house that was built exactly to plan would measure.
-fn exact_flows(system: System, settings: Settings) -> List<Flow> {
-  flows = Network(system).flows(settings.speed, openings(system, settings))
-  flows.filter_map(flow => Flow.from_float(flow, :half_even))
-}
 
 fn corrected(system: System, study: Handling = Handling {}) -> Settings {
   handling = [Handling {}, study, Handling {}, Handling {}]

@@ -1,5 +1,6 @@
 // Houses that the tests share.
-import ./house { House }
+import ./airflow { Network, opening }
+import ./house { House, System }
 import ./measuring { Measurement }
 import ./pace { Pace }
 import ./plan { Flow, Step }
@@ -20,6 +21,13 @@ pub fn cottage_with(before: Str, after: Str) -> House {
 pub fn simulated(home: House, faults: [(Str, FaultKind)], pace: Pace, seed: Int = 1) -> Simulator {
   placed = faults.map(((name, kind)) => Fault { room: home.room(name), kind })
   Simulator(home, placed, seed, pace)
+}
+
+// What a house that was built exactly to plan would measure.
+pub fn exact_flows(system: System, settings: Settings) -> List<Flow> {
+  openings = system.rooms.map(room => opening(room, settings.steps[room.index]))
+  flows = Network(system).flows(settings.speed, openings)
+  flows.filter_map(flow => Flow.from_float(flow, :half_even))
 }
 
 // A round of the cottage's extract system, in which only the bathroom's valve and flow are of
