@@ -23,7 +23,7 @@
 - A stuck valve or fan doesn't stop the house from being balanced if every room is within tolerance. The sheet still names it.
 - Corrections aim for the slowest fan that puts every room within a third of the tolerance.
 - A room has swung once it has crossed from too high to too low, or back, twice. Its corrections then shrink with each crossing, and at the sixth its system is abandoned.
-- A system is also abandoned when the settings that it would try next have already missed twice.
+- Settings that have missed twice aren't tried again. If an eased correction leads back to them, the full one is made, and if that does too, the system is abandoned.
 - Each room has one valve. Room names must differ across the house, and so must system names, whatever their case.
 - A plan is refused if it has an unknown field, a number outside the wide ranges in src/plan.stet, or ducts nested over 256 deep.
 - After SIGINT, SIGTERM or SIGHUP, the program prints the sheet and then ends by that signal.

@@ -88,14 +88,18 @@ fn decide(system: System, past: History, stop: Reason?) -> Decision {
   reversals = system.rooms.map(room => past.reversals(system, room))
   if reversals.any(count => count >= max_reversals) { return :abandon(:swinging) }
 
-  handling = system.rooms.map(room => {
-    Handling { is_stuck: past.is_stuck(room.index), gain: gain(reversals[room.index]) }
-  })
+  // An eased correction can be too small to move anything, so the full one is the last resort.
+  for may_ease in [true, false] {
+    handling = system.rooms.map(room => Handling {
+      is_stuck: past.is_stuck(room.index),
+      gain: if may_ease { gain(reversals[room.index]) } else { 1.0 },
+    })
 
-  proposed = correcting.propose(system, latest.reached, flows, handling, past.is_fan_stuck())
-  tries = past.rounds.filter(round => round.reached == proposed)
-  if tries.count(round => not judging.is_on_target(system, round)) < max_tries_of_settings {
-    return :move_to(proposed)
+    proposed = correcting.propose(system, latest.reached, flows, handling, past.is_fan_stuck())
+    tries = past.rounds.filter(round => round.reached == proposed)
+    if tries.count(round => not judging.is_on_target(system, round)) < max_tries_of_settings {
+      return :move_to(proposed)
+    }
   }
 
   off_target = judging.rooms_off_target(system, flows)
