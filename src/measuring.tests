@@ -102,3 +102,32 @@ test "a motor that hunts back and forth isn't waited for forever" {
   wait_for_motor(supply(), :valve(1), throttled(), Pace.start(1))
   expect Rig.valve_step.calls.size == 11
 }
+
+// The supply system, already throttled. One motor is 5 steps off during some seconds, and the ducts
+// smooth that out, so the samples always agree.
+shared type RestlessRig { pace: Pace, motor: Motor, off_seconds: List<Int> }
+
+fn RestlessRig.offset(self, motor: Motor) -> Int {
+  if motor == @motor and @off_seconds.has(@pace.elapsed().seconds()) { -5 } else { 0 }
+}
+
+RestlessRig is Rig {
+  fn set_fan(edit self, _system: System, _speed: Speed) {}
+  fn move_valve(edit self, _room: Room, _step: Step) {}
+  fn fan_speed(edit self, _system: System) -> Speed { throttled().speed + @offset(:fan) }
+
+  fn valve_step(edit self, room: Room) -> Step {
+    throttled().steps[room.index] + @offset(:valve(room.index))
+  }
+
+  fn sample_flow(edit self, room: Room) -> Flow { room.target }
+}
+
+test "a valve that never stops hunting leaves its system with no reading" {
+  sim.set_max_delay(0ms)
+  pace = Pace.start(1)
+  odd_seconds = List.filled_by(100, at => 2 * at + 1)
+  with Rig = RestlessRig { pace, motor: :valve(1), off_seconds: odd_seconds } {
+    expect measure(supply(), throttled(), pace).readings == :unsteady([1])
+  }
+}
