@@ -74,9 +74,11 @@ fn settle_and_read(system: System, commanded: Settings, pace: Pace) -> Measureme
   claim before Rig.sample_flow(_) { wait_for_air(system, pace) returned _ }
   claim Rig.move_valve never called and Rig.set_fan never called
 
-  // Readings are only kept if the motors were in the same place before and after.
+  // Readings are only kept if the motors were in the same place at every look, and there's a look
+  // for each second of the wait for the air and of the samples.
+  claim positions.calls.size >= 2 + system.settle_seconds + 10
   claim if result.readings is :steady(_) {
-    positions.calls.size == 2 and every positions(_) returned seen { seen == result.reached }
+    every positions(_) returned seen { seen == result.reached }
   }
 
   claim before wait_for_air(_, _) { positions.calls.size == 1 }

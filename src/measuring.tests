@@ -105,7 +105,7 @@ test "a motor that hunts back and forth isn't waited for forever" {
 
 // The supply system, already throttled. One motor is 5 steps off during some seconds, and the ducts
 // smooth that out, so the samples always agree.
-shared type RestlessRig { pace: Pace, motor: Motor, off_seconds: List<Int> }
+shared type RestlessRig { pace: Pace, motor: Motor, off_seconds: List<Int>, last_sampled: Int = 0 }
 
 fn RestlessRig.offset(self, motor: Motor) -> Int {
   if motor == @motor and @off_seconds.has(@pace.elapsed().seconds()) { -5 } else { 0 }
@@ -120,7 +120,10 @@ RestlessRig is Rig {
     throttled().steps[room.index] + @offset(:valve(room.index))
   }
 
-  fn sample_flow(edit self, room: Room) -> Flow { room.target }
+  fn sample_flow(edit self, room: Room) -> Flow {
+    @last_sampled = @pace.elapsed().seconds()
+    room.target
+  }
 }
 
 test "a valve that never stops hunting leaves its system with no reading" {
@@ -129,5 +132,27 @@ test "a valve that never stops hunting leaves its system with no reading" {
   odd_seconds = List.filled_by(100, at => 2 * at + 1)
   with Rig = RestlessRig { pace, motor: :valve(1), off_seconds: odd_seconds } {
     expect measure(supply(), throttled(), pace).readings == :unsteady([1])
+  }
+}
+
+type EarlySecond = Int where 0 <= it <= 70
+type OffSeconds = List<EarlySecond> where it.size <= 6
+
+test "a reading counts only if no motor moved during it, or while the air settled" (
+  drawn: OffSeconds,
+) {
+  sim.set_max_delay(0ms)
+  motor = each(Motor.fan, :valve(0), :valve(3))
+  settle_seconds = each(0, 1, 20)
+  home = cottage_with(`"settle_seconds": 20`, `"settle_seconds": ` + "{settle_seconds}")
+  pace = Pace.start(1)
+  with Rig = RestlessRig { pace, motor, off_seconds: drawn.map(second => Int(second)) } {
+    if measure(home.systems[0], throttled(), pace).readings is :steady(_) {
+      end = Rig.last_sampled
+      for second in end - 10 - settle_seconds..end { expect drawn.has(second) == drawn.has(end) }
+    } else {
+      // It takes a disturbance in each of the three tries.
+      expect drawn.any(second => second >= 2 * (settle_seconds + 10))
+    }
   }
 }
