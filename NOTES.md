@@ -18,7 +18,7 @@
 - The first round measures the house as found, except that a valve or fan outside its limits is brought within them.
 - Every system is measured in every round, even one that's on target or abandoned. Going back to the best settings takes a round, so a run can go past `--rounds`.
 - A flow exactly at the edge of the tolerance is within it. The sheet rounds errors away from zero.
-- A reading is the mean of 10 samples, a second apart, that agree within 2% or 0.2 m³/h. A system that's unsteady three times running in one round is abandoned.
+- A reading is the mean of 10 samples, a second apart, that agree within 2% or 0.2 m³/h. A system is unsteady if they don't, or if a motor is seen to move during them or while the air settles. One that's unsteady three times running in one round is abandoned.
 - A motor that gets no closer for 10 seconds is no longer waited for. A valve or fan that still hasn't arrived when the readings end is stuck for the rest of the run, and corrections leave it where it is.
 - A stuck valve or fan doesn't stop the house from being balanced if every room is within tolerance. The sheet still names it.
 - Corrections aim for the slowest fan that puts every room within a third of the tolerance.

@@ -81,13 +81,9 @@ fn settle_and_read(system: System, commanded: Settings, pace: Pace) -> Measureme
     every positions(_) returned seen { seen == result.reached }
   }
 
+  // The first look comes before the wait for the air, and the last one after every sample.
   claim before wait_for_air(_, _) { positions.calls.size == 1 }
-  claim before positions(_) {
-    if positions called {
-      every room in system.rooms { read_room(room, pace) returned _ }
-    }
-  }
-
+  claim after read_rooms(_, _) returned _ { positions called }
   claim last positions(system) returned seen and seen == result.reached
   claim result.commanded == commanded
 
@@ -100,15 +96,13 @@ fn settle_and_read(system: System, commanded: Settings, pace: Pace) -> Measureme
 
   wait_for_motors(system, commanded, pace)
   stopped = positions(system)
-  wait_for_air(system, pace)
-  flows = tasks.map(system.rooms, room => read_room(room, pace))
-  prove every at, room in system.rooms {
-    any read_room(asked, _) returned flow { asked == room and flow == flows[at] }
-  }
 
-  // A motor that had stalled may have broken free since.
+  // A motor that had stalled may break free, and one that had arrived may hunt.
+  while_settling = wait_for_air(system, pace)
+  (flows, while_reading) = read_rooms(system, pace)
   reached = positions(system)
-  Measurement { commanded, reached, readings: accept_readings(stopped, flows, reached) }
+  earlier = [stopped] + while_settling + while_reading
+  Measurement { commanded, reached, readings: accept_readings(earlier, flows, reached) }
 }
 
 fn wait_for_motors(system: System, commanded: Settings, pace: Pace) {
@@ -182,10 +176,43 @@ fn distance_left(system: System, motor: Motor, commanded: Settings) -> Int {
   }
 }
 
-fn wait_for_air(system: System, pace: Pace) {
-  claim Pace.wait(pace, system.settle_seconds) returned _
+fn wait_for_air(system: System, pace: Pace) -> List<Settings> {
+  claim watch_motors(system, system.settle_seconds, pace) returned result
 
-  pace.wait(system.settle_seconds)
+  watch_motors(system, system.settle_seconds, pace)
+}
+
+// Waits, and returns each of the positions that the motors were seen in meanwhile.
+fn watch_motors(system: System, seconds: Size, pace: Pace) -> List<Settings> {
+  // It looks at the whole system once a second.
+  claim positions.calls.size == seconds and Pace.wait.calls.size == seconds
+  claim before Pace.wait(used, time) { used == pace and time == 1 }
+  claim before positions(on) {
+    identical(on, system) and Pace.wait.calls.size == positions.calls.size + 1
+  }
+
+  claim every positions(_) returned seen { result.has(seen) }
+
+  var all_seen = List<Settings>()
+  for _ in 0..seconds {
+    pace.wait(1)
+    all_seen.push_unique(positions(system))
+  }
+
+  all_seen
+}
+
+// Returns each room's reading, and the positions that the motors were seen in meanwhile.
+fn read_rooms(system: System, pace: Pace) -> (List<Flow?>, List<Settings>) {
+  claim last watch_motors(system, 10, pace) returned seen and seen == result.1
+  claim every at, room in system.rooms {
+    any read_room(asked, _) returned flow { asked == room and flow == result.0[at] }
+  }
+
+  tasks.all(
+    () => tasks.map(system.rooms, room => read_room(room, pace)),
+    () => watch_motors(system, samples_per_reading, pace),
+  )
 }
 
 fn read_room(room: Room, pace: Pace) -> Flow? {
@@ -233,20 +260,21 @@ fn steady_flow(samples: [Flow]) -> Flow? {
   if spread <= sensor_jitter or spread * 100 <= mean * steady_percent { mean } else { none }
 }
 
-// Takes the positions from before the wait for the air, and from after the last sample.
-fn accept_readings(before: Settings, flows: [Flow?], after: Settings) -> Readings {
-  claim (result is :steady(_)) == (before == after and flows.all(flow => flow is not none))
+// Takes the positions that were seen since the wait for the air began, and after the last sample.
+fn accept_readings(earlier: [Settings], flows: [Flow?], after: Settings) -> Readings {
+  claim (result is :steady(_))
+    == (earlier.all(seen => seen == after) and flows.all(flow => flow is not none))
   claim if result is :steady(kept) {
     kept.size == flows.size and every at, flow in flows { flow == kept[at] }
   }
 
-  if before == after and flows.all(flow => flow is not none) {
+  if earlier.all(seen => seen == after) and flows.all(flow => flow is not none) {
     return :steady(flows.filter_map(flow => flow))
   }
 
   var rooms = List<Size>()
   for at, flow in flows {
-    if flow is none or before.steps[at] != after.steps[at] { rooms.push(at) }
+    if flow is none or earlier.any(seen => seen.steps[at] != after.steps[at]) { rooms.push(at) }
   }
 
   :unsteady(rooms)

@@ -92,9 +92,9 @@ test "a valve that breaks free while the air settles has its system read again" 
 test "steady samples don't count if a valve or the fan moved meanwhile" {
   before = Settings { speed: 50, steps: [7, 9] }
   flows: List<Flow?> = [20.0, 30.0]
-  expect accept_readings(before, flows, before) == :steady([20.0, 30.0])
-  expect accept_readings(before, flows, Settings { speed: 50, steps: [7, 8] }) == :unsteady([1])
-  expect accept_readings(before, flows, Settings { ..before, speed: 51 }) == :unsteady([])
+  expect accept_readings([before], flows, before) == :steady([20.0, 30.0])
+  expect accept_readings([before], flows, Settings { speed: 50, steps: [7, 8] }) == :unsteady([1])
+  expect accept_readings([before], flows, Settings { ..before, speed: 51 }) == :unsteady([])
 }
 
 test "a motor that hunts back and forth isn't waited for forever" {
@@ -146,13 +146,16 @@ test "a reading counts only if no motor moved during it, or while the air settle
   settle_seconds = each(0, 1, 20)
   home = cottage_with(`"settle_seconds": 20`, `"settle_seconds": ` + "{settle_seconds}")
   pace = Pace.start(1)
-  with Rig = RestlessRig { pace, motor, off_seconds: drawn.map(second => Int(second)) } {
+  off_seconds = drawn.map(second => Int(second))
+  with Rig = RestlessRig { pace, motor, off_seconds } {
     if measure(home.systems[0], throttled(), pace).readings is :steady(_) {
       end = Rig.last_sampled
-      for second in end - 10 - settle_seconds..end { expect drawn.has(second) == drawn.has(end) }
+      for second in end - 10 - settle_seconds..end {
+        expect off_seconds.has(second) == off_seconds.has(end)
+      }
     } else {
       // It takes a disturbance in each of the three tries.
-      expect drawn.any(second => second >= 2 * (settle_seconds + 10))
+      expect off_seconds.any(second => second >= 2 * (settle_seconds + 10))
     }
   }
 }
