@@ -35,6 +35,7 @@ type Plant {
   settled_flows: List<F64> = [],
   seconds_to_settle: Int = 0,
   second: Int = 0,
+  is_idle: Bool = false,  // It was found at rest, and has had no command since.
 }
 
 type Valve {
@@ -136,8 +137,9 @@ fn Simulator.catch_up(edit self, system: Size) {
   now = @pace.elapsed().seconds()
   edit plant = @plants[system]
   for _ in plant.second..now {
-    if plant.is_at_rest() { break }
+    if plant.is_idle { break }
     plant.tick()
+    plant.is_idle = plant.is_at_rest()
   }
 
   plant.second = now
@@ -147,6 +149,7 @@ pub Simulator is Rig {
   fn set_fan(edit self, system: System, speed: Speed) {
     @catch_up(system.index)
     @plants[system.index].wanted_speed = speed
+    @plants[system.index].is_idle = false
   }
 
   fn fan_speed(edit self, system: System) -> Speed {
@@ -157,6 +160,7 @@ pub Simulator is Rig {
   fn move_valve(edit self, room: Room, step: Step) {
     @catch_up(room.system)
     @plants[room.system].valves[room.index].command(step)
+    @plants[room.system].is_idle = false
   }
 
   fn valve_step(edit self, room: Room) -> Step {
