@@ -72,8 +72,9 @@ fn report_error(exit_code: u8, message: Str) -> u8 {
 }
 
 fn balance_and_print(home: House, faults: [Fault], options: Options) -> u8 {
-  // The sheet and the exit code are both those of the one run.
+  // The sheet and the exit code are both those of the one run, which is given the user's limit.
   claim balancing.balance.calls.size == 1
+  claim before balancing.balance(_, max_rounds, _, _) { max_rounds == options.rounds }
   claim result == 3 or any balancing.balance(balanced, _, _, _) returned run {
     identical(balanced, home)
       and io.printed() == sheet.format(home, run).bytes
