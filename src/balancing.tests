@@ -188,7 +188,10 @@ test "the rules hold in any house, with any faults" (
   with Rig = simulated(home, faults, pace, seed) {
     run = balance(home, max_rounds, pace, _ => {})
     expect run.rounds <= max_rounds + 1 + faults.count(fault => fault.1 == :jams)
-    expect Rig.move_valve.calls.all(call => call.args.step >= call.args.room.min_step)
+    for call in Rig.move_valve.calls {
+      room = call.args.room
+      expect call.args.step >= drawn[room.system][room.index].min_step
+    }
 
     pace.wait(3600)
     var all_within = true
