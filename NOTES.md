@@ -2,9 +2,11 @@
 
 ## Open questions about the spec
 - **Which settings are "best"?** Taken to be those with the fewest rooms out of tolerance, and then the least total error, with each room's error as a share of its target. Putting the worst room first would instead let one stuck valve pull every other room off its target.
+- **Should too little air count for more than too much?** Taken not to. So with stuck valves, the best settings can leave a room with less air than it had, to bring another within tolerance. Weighting shortages, or never leaving a room shorter than it was found, would instead leave more rooms too high.
 - **Is "best" for the house, or for each duct system?** Taken to be for each system, since one system's valves don't move another's air. The chosen settings are then measured together, so the sheet still shows one round.
 - **Does "everything has settled" include the other rooms' air?** Taken to, so one unsteady room voids that round's readings for its whole duct system.
 - **What if a stuck motor keeps slipping, so that going back to the best settings never arrives?** Rules 4 and 6 then conflict, and ending is taken to matter more. A system is sent back at most three times, and once more for each stuck motor. After that it's left where it is, and the sheet says that those aren't its best settings.
+- **Must a house that can be balanced always be?** Taken not to, since the spec lets an attempt be abandoned. The corrections can miss settings that would do, most often with a tight tolerance or coarse valves. Trying the neighbouring steps before giving up would miss fewer, and take more rounds.
 
 ## Rules that must always hold
 1. A reading counts only if it was taken after the fan, every valve and the air on its duct system had settled.
@@ -19,11 +21,12 @@
 - Every system is measured in every round, even one that's on target or abandoned. Going back to the best settings takes a round, so a run can go past `--rounds`.
 - A flow exactly at the edge of the tolerance is within it. The sheet rounds errors away from zero.
 - A reading is the mean of 10 samples, a second apart, that agree within 2% or 0.2 m³/h. A system is unsteady if they don't, or if a motor is seen to move during them or while the air settles. One that's unsteady three times running in one round is abandoned.
-- A motor that gets no closer for 10 seconds is no longer waited for. A valve or fan that still hasn't arrived when the readings end is stuck for the rest of the run, and corrections leave it where it is.
+- A motor that gets no closer for 10 seconds is no longer waited for. A valve or fan that still hasn't arrived when the readings end is stuck for the rest of the run, and corrections leave it where it is. Its last command isn't taken back, so one that was only very late could still move after the run.
 - A stuck valve or fan doesn't stop the house from being balanced if every room is within tolerance. The sheet still names it.
 - Corrections aim for the slowest fan that puts every room within a third of the tolerance.
 - A room has swung once it has crossed from too high to too low, or back, twice. Its corrections then shrink with each crossing, and at the sixth its system is abandoned.
 - Settings that have missed twice aren't tried again. If an eased correction leads back to them, the full one is made, and if that does too, the system is abandoned.
+- A system gets one reason for being abandoned. An interruption or the last round comes before unsteady readings. It's put down to swinging if any room that's off target has swung, even one with a stuck valve that only the fan moved.
 - Each room has one valve. Room names must differ across the house, and so must system names, whatever their case.
 - A plan is refused if it has an unknown field, a number outside the wide ranges in src/plan.stet, or ducts nested over 256 deep.
 - After SIGINT, SIGTERM or SIGHUP, the program prints the sheet and then ends by that signal.
