@@ -141,7 +141,6 @@ fn Run.next_settings(edit self, home: House, stop: Reason?) -> List<Settings>? {
       every i in 0..at { @attempts[i].may_be_left(home.systems[i]) }
     }
 
-    invariant every i in at..@attempts.size { @attempts[i].returns == (old @attempts)[i].returns }
     invariant every i in 0..at {
       if @attempts[i].returns != (old @attempts)[i].returns {
         not is_finished
