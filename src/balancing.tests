@@ -69,6 +69,11 @@ test "a cancel lets the round finish, and then ends the run" {
   expect run.attempts.all(each => each.history.latest().readings is :steady(_))
 }
 
+test "unsteady readings aren't blamed on a cancel" {
+  run = tasks.limit_waits(5s, () => run_on(cottage(), [("Utility", :gusty)]))
+  expect reasons(run) == [:interrupted, :unsteady]
+}
+
 fn run_with(home: House, breakdowns: [Breakdown], max_rounds: Int) -> Run {
   with Rig = UnreliableRig(home, breakdowns) {
     balance(home, max_rounds, Pace.start(1), _ => {})

@@ -42,6 +42,35 @@ test "a run that's abandoned exits with 1" with scenarios {
   })
 }
 
+const unsteady_sheet = """
+  Alder Cottage: NOT BALANCED after 1 round
+
+  Supply: fan at 50%, tolerance ±5%
+  Room          Target m³/h  Flow m³/h   Error  Valve  Result  Notes
+  Living room          55.0       50.5   -8.2%  50/50  LOW     fully open
+  Study                20.0       35.9  +79.5%  50/50  HIGH
+  Main bedroom         40.0       24.7  -38.3%  50/50  LOW     fully open
+  Nursery              25.0       30.6  +22.4%  50/50  HIGH
+  Abandoned, because the rounds ran out.
+  Left at the best measured settings that can still be reached.
+
+  Extract: fan at 50%, tolerance ±5%
+  Room      Target m³/h  Flow m³/h  Error  Valve  Result      Notes
+  Kitchen          65.0          -      -  50/50  NO READING
+  Bathroom         50.0          -      -  50/50  NO READING
+  Utility          25.0          -      -  50/50  NO READING  didn't settle
+  Abandoned, because the readings didn't settle.
+  There are no measured settings to go back to.
+
+  """
+
+test "unsteady readings in the last round aren't blamed on the rounds" with scenarios {
+  with_tool(() => {
+    abandoned = run_command("cottage.json --rounds 1 --gusty Utility")
+    expect abandoned.exit_code == 1 and abandoned.stdout == unsteady_sheet
+  })
+}
+
 test "a sheet that's lost exits with 3" with scenarios {
   with_tool(() => {
     process = start_command("cottage.json --rounds 1")
