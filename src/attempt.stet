@@ -37,6 +37,24 @@ pub spec fn Attempt.may_be_left(self, system: System) -> Bool {
   if @history.best(system) is some(best) { best.reached == latest.reached } else { true }
 }
 
+// Whether a reason for giving up is true just after a system's latest round, given what has stopped
+// the run, if anything. A round with no readings says nothing about anything but the readings.
+pub spec fn is_true_reason(reason: Reason, system: System, past: History, stop: Reason?) -> Bool {
+  if past.latest().readings is :unsteady(_) { return reason == :unsteady }
+  if stop is some(cause) { return reason == cause }
+  match reason {
+    :swinging => any room in system.rooms { past.has_swung(system, room) }
+    :no_better_settings => any round in past.rounds { misses(system, past, round.reached) >= 2 }
+    :unsteady | :out_of_rounds | :interrupted => false
+  }
+}
+
+spec fn misses(system: System, past: History, tried: Settings) -> Int {
+  past.rounds.count(round => {
+    round.reached == tried and not judging.every_room_is_within(system, round)
+  })
+}
+
 // The most times that a system is sent back, which is if its fan and all its valves stick.
 pub spec fn most_returns(system: System) -> Int { 3 + 1 + system.rooms.size }
 
@@ -45,6 +63,13 @@ pub spec fn most_returns(system: System) -> Int { 3 + 1 + system.rooms.size }
 pub fn Attempt.next_settings(edit self, system: System, stop: Reason?) -> Settings? {
   claim identical(@history, old @history)
   claim if result is none { @may_be_left(system) }
+
+  // A system is only given up on for a true reason, and it keeps the first that it's given.
+  claim if @abandoned != old @abandoned {
+    old @abandoned is none
+      and @abandoned is some(reason)
+      and is_true_reason(reason, system, @history, stop)
+  }
 
   // After a stop, a system only goes back to its best settings, and only so many times.
   claim if stop is not none and result is some(settings) {

@@ -1,6 +1,6 @@
 // The run: rounds in which all the duct systems are moved and measured side by side.
 import tasks
-import ./attempt { Attempt, Reason, most_returns }
+import ./attempt { Attempt, Reason, is_true_reason, most_returns }
 import ./house { House, System }
 import ./judging
 import ./measuring { Measurement }
@@ -37,6 +37,13 @@ pub fn balance(home: House, max_rounds: Int, pace: Pace, on_round: fn(Run)) -> R
     if measure_all called {
       last Run.next_settings returned some(chosen) and chosen == settings
     }
+  }
+
+  // The systems are only told that the rounds ran out if they did.
+  claim before Run.next_settings(_, _, stop) {
+    stop is none
+      or stop == :interrupted
+      or (stop == :out_of_rounds and measure_all.calls.size >= max_rounds)
   }
 
   // Whatever the motors do, the rounds run out.
@@ -121,6 +128,15 @@ fn Run.next_settings(edit self, home: House, stop: Reason?) -> List<Settings>? {
   claim terminates
   claim @rounds == old @rounds and @attempts.size == old @attempts.size
   claim every at, each in @attempts { each.history == (old @attempts)[at].history }
+
+  // Each system's reason is true of that system, and it keeps the first that it's given.
+  claim every at, system in home.systems {
+    if @attempts[at].abandoned != (old @attempts)[at].abandoned {
+      (old @attempts)[at].abandoned is none
+        and @attempts[at].abandoned is some(reason)
+        and is_true_reason(reason, system, @attempts[at].history, stop)
+    }
+  }
 
   // A system that's counted as sent back is really given its best settings.
   claim every at, system in home.systems {

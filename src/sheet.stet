@@ -48,6 +48,14 @@ fn section(system: System, attempt: Attempt) -> Text {
       + unicode.format_table(rows(system, attempt.history), alignments)
   )
 
+  // A system that was given up on, and is still off target, ends with the reason that it was given.
+  claim if attempt.abandoned is some(reason)
+      and not judging.every_room_is_within(system, attempt.history.latest()) {
+    result.ends_with(
+      "Abandoned, because {explain(reason)}.\n{where_left(system, attempt.history)}\n"
+    )
+  }
+
   var text = heading(system, attempt.history)
   text.add(unicode.format_table(rows(system, attempt.history), alignments))
   if attempt.abandoned is some(reason)
