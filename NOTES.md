@@ -29,7 +29,7 @@ None.
 - Corrections aim for the slowest fan that puts every room within a third of the tolerance. If they can't put every room within tolerance, they aim for the best settings, so a valve that's stuck nearly shut can leave other rooms HIGH.
 - A room has swung once it has crossed from too high to too low, or back, twice. Its corrections then shrink with each crossing, and at the sixth its system is abandoned.
 - Settings that have missed twice aren't tried again. If an eased correction leads back to them, the full one is made, and if that does too, the system is abandoned.
-- A system gets one reason for being abandoned. An interruption or the last round comes before unsteady readings. It's put down to swinging if any room that's off target has swung, even one with a stuck valve that only the fan moved.
+- A system keeps the first reason that it's given for being abandoned. Unsteady readings come before an interruption or the last round. It's put down to swinging if any room that's off target has swung, even one with a stuck valve that only the fan moved.
 - Each room has one valve. Room names must differ across the house, and so must system names, whatever their case.
 - A plan is refused if it has an unknown field, a number outside the wide ranges in src/plan.stet, or ducts nested over 256 deep.
 - After SIGINT, SIGTERM or SIGHUP, the program prints the sheet and then ends by that signal.

@@ -44,15 +44,18 @@ pub spec fn is_true_reason(reason: Reason, system: System, past: History, stop: 
   if stop is some(cause) { return reason == cause }
   match reason {
     :swinging => any room in system.rooms { past.has_swung(system, room) }
-    :no_better_settings => any round in past.rounds { misses(system, past, round.reached) >= 2 }
+    :no_better_settings => has_missed_twice(system, past)
     :unsteady | :out_of_rounds | :interrupted => false
   }
 }
 
-spec fn misses(system: System, past: History, tried: Settings) -> Int {
-  past.rounds.count(round => {
-    round.reached == tried and not judging.every_room_is_within(system, round)
-  })
+// Whether the same settings have been off target in two rounds.
+spec fn has_missed_twice(system: System, past: History) -> Bool {
+  any tried in past.rounds {
+    past.rounds.count(round => {
+      round.reached == tried.reached and not judging.every_room_is_within(system, round)
+    }) >= 2
+  }
 }
 
 // The most times that a system is sent back, which is if its fan and all its valves stick.
@@ -107,14 +110,18 @@ fn Attempt.is_out_of_returns(self, system: System) -> Bool {
 type Decision = move_to(Settings) | abandon(Reason)
 
 fn decide(system: System, past: History, stop: Reason?) -> Decision {
-  if stop is some(reason) { return :abandon(reason) }
+  claim if result is :abandon(reason) { is_true_reason(reason, system, past, stop) }
+
   latest = past.latest()
   :steady(flows) = latest.readings else return :abandon(:unsteady)
+  if stop is some(reason) { return :abandon(reason) }
   reversals = system.rooms.map(room => past.reversals(system, room))
   if reversals.any(count => count >= max_reversals) { return :abandon(:swinging) }
 
   // An eased correction can be too small to move anything, so the full one is the last resort.
-  for may_ease in [true, false] {
+  for rejected, may_ease in [true, false] {
+    invariant rejected == 0 or has_missed_twice(system, past)
+
     handling = system.rooms.map(room => Handling {
       is_stuck: past.is_stuck(room.index),
       gain: if may_ease { gain(reversals[room.index]) } else { 1.0 },
@@ -125,6 +132,8 @@ fn decide(system: System, past: History, stop: Reason?) -> Decision {
     if tries.count(round => not judging.is_on_target(system, round)) < max_tries_of_settings {
       return :move_to(proposed)
     }
+
+    prove any round in past.rounds { round.reached == proposed }
   }
 
   off_target = judging.rooms_off_target(system, flows)
