@@ -117,6 +117,16 @@ test "each simulated fault shows on the sheet" with scenarios {
   })
 }
 
+const three_stuck = `cottage.json --stuck Study --stuck Nursery --stuck "Living room"`
+
+test "valves that never moved aren't said to have swung" with scenarios {
+  with_tool(() => {
+    printed = run_command(three_stuck).stdout
+    expect printed.count("valve stuck") == 3 and not printed.contains("swung")
+    expect printed.contains("Abandoned, because no better settings were found.")
+  })
+}
+
 test "each round is reported on standard error" with scenarios {
   with_tool(() => {
     expect run_command("cottage.json --rounds 1 --gusty Utility").stderr
