@@ -43,7 +43,9 @@ pub spec fn is_true_reason(reason: Reason, system: System, past: History, stop: 
   if past.latest().readings is :unsteady(_) { return reason == :unsteady }
   if stop is some(cause) { return reason == cause }
   match reason {
-    :swinging => any room in system.rooms { past.has_swung(system, room) }
+    :swinging => any room in system.rooms {
+      past.has_swung(system, room) and not past.is_stuck(room.index)
+    }
     :no_better_settings => has_missed_twice(system, past)
     :unsteady | :out_of_rounds | :interrupted => false
   }

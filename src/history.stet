@@ -48,6 +48,8 @@ pub fn History.stuck_motor_count(self, system: System) -> Int {
 
 // How often a room has gone from too little air to too much, or back.
 pub fn History.reversals(self, system: System, room: Room) -> Int {
+  claim if @is_stuck(room.index) { result == 0 }
+
   var misses = List<Level>()
   for round in @rounds {
     :steady(flows) = round.readings else continue

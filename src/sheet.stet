@@ -134,6 +134,9 @@ fn row(system: System, room: Room, past: History) -> List<Text> {
   claim result[4] == "{latest.reached.steps[room.index]}/{room.max_step}"
   claim (result.size > 6 and result[6].starts_with("valve stuck")) == past.is_stuck(room.index)
 
+  // A room whose valve is stuck is never said to have swung.
+  claim if past.is_stuck(room.index) { not result[6].contains("swung") }
+
   step = past.latest().reached.steps[room.index]
   valve = "{step}/{room.max_step}"
   var cells: List<Text> = [room.name, "{room.target}"], notes = List<Str>()
