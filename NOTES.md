@@ -1,7 +1,7 @@
 # Notes
 
 ## Open questions about the spec
-None.
+- **What if a system is abandoned for swinging, and the valve that swung then jams on the way back to the best settings?** Taken to keep its first reason, since the valve wasn't known to be stuck then, and the corrections did swing. Its room gets no note about swinging, so the sheet may name no room that swung. The alternative is to change the reason to "no better settings were found".
 
 ## Rules that must always hold
 1. A reading counts only if it was taken after the fan, every valve and the air on its duct system had settled.
@@ -27,9 +27,9 @@ None.
 - A motor that gets no closer for 10 seconds is no longer waited for. A valve or fan that still hasn't arrived when the readings end is stuck for the rest of the run, and corrections leave it where it is. Its last command isn't taken back, so one that was only very late could still move after the run.
 - A stuck valve or fan doesn't stop the house from being balanced if every room is within tolerance. The sheet still names it.
 - Corrections aim for the slowest fan that puts every room within a third of the tolerance. If they can't put every room within tolerance, they aim for the best settings, so a valve that's stuck nearly shut can leave other rooms HIGH.
-- A room has swung once it has crossed from too high to too low, or back, twice. Its corrections then shrink with each crossing, and at the sixth its system is abandoned.
+- A room has swung once it has crossed from too high to too low, or back, twice. Its corrections then shrink with each crossing, and at the sixth its system is abandoned. Once a valve is known to be stuck, none of its room's crossings count, even the earlier ones.
 - Settings that have missed twice aren't tried again. If an eased correction leads back to them, the full one is made, and if that does too, the system is abandoned.
-- A system keeps the first reason that it's given for being abandoned. Unsteady readings come before an interruption or the last round. It's put down to swinging if any room that's off target has swung, even one with a stuck valve that only the fan moved.
+- A system keeps the first reason that it's given for being abandoned. Unsteady readings come before an interruption or the last round. When the corrections run out of settings to try, it's put down to swinging if any room that's off target has swung.
 - Each room has one valve. Room names must differ across the house, and so must system names, whatever their case.
 - A plan is refused if it has an unknown field, a number outside the wide ranges in src/plan.stet, or ducts nested over 256 deep.
 - After SIGINT, SIGTERM or SIGHUP, the program prints the sheet and then ends by that signal.

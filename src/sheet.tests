@@ -69,7 +69,7 @@ const broken_down_sheet = """
 
   Extract: fan at 57%, tolerance ±5%
   Room      Target m³/h  Flow m³/h   Error  Valve  Result  Notes
-  Kitchen          65.0       71.1   +9.4%  45/50  HIGH    valve stuck, swung back and forth
+  Kitchen          65.0       71.1   +9.4%  45/50  HIGH    valve stuck
   Bathroom         50.0       42.4  -15.2%  43/50  LOW
   Utility          25.0        1.3  -94.8%  17/50  LOW     swung back and forth
   Abandoned, because the rounds ran out.
