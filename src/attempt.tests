@@ -30,31 +30,31 @@ const six_crossings: List<(Step, Flow?)> = [
   (20, 30),
   (40, 70),
   (30, 45),
-  (39, 68),
+  (33, 55),
   (21, 32),
   (38, 66),
 ]
 
 test "a room that keeps swinging is given up on, and the best settings are put back" {
   var attempt = after(six_crossings)
-  expect attempt.next_settings(extract(), none) == bathroom_round(30, 30, 45).reached
+  expect attempt.next_settings(extract(), none) == bathroom_round(33, 33, 55).reached
   expect attempt.abandoned == :swinging
 
-  attempt.record(bathroom_round(30, 30, 45))
+  attempt.record(bathroom_round(33, 33, 55))
   expect attempt.next_settings(extract(), :out_of_rounds) is none
   expect attempt.abandoned == :swinging
 }
 
 test "crossings from before a valve stuck are no reason to give up" {
   var attempt = after(six_crossings[..6])
-  attempt.record(bathroom_round(38, 21, 66))
+  attempt.record(bathroom_round(45, 38, 66))
   expect attempt.next_settings(extract(), none) is not none and attempt.abandoned is none
 }
 
 test "a system keeps its reason if the valve that swung then jams on the way back" {
   var attempt = after(six_crossings)
   _ = attempt.next_settings(extract(), none)
-  attempt.record(bathroom_round(30, 38, 66))
+  attempt.record(bathroom_round(33, 38, 66))
   expect attempt.next_settings(extract(), none) is none and attempt.abandoned == :swinging
   expect not attempt.history.has_swung(extract(), extract().rooms[1])
 }

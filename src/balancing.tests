@@ -96,9 +96,11 @@ test "a fan that never moves is worked around, and doesn't use up the rounds" {
 
 test "a valve that slips on every way back doesn't keep the run going" {
   // Wherever this valve lands, the best round has the other valves where they've just left.
-  slipping = Breakdown { system: 1, motor: :valve(0), from_round: 1, slips_to: [10, 45] }
+  slipping = Breakdown { system: 1, motor: :valve(0), from_round: 2, slips_to: [10, 25] }
   run = run_with(cottage(), [slipping], 3)
-  expect run.attempts[1].returns == 4 and run.rounds == 3 + 4
+
+  // The supply system's one return comes first, and this valve slips off its best during it.
+  expect run.attempts[1].returns == 4 and run.rounds == 3 + 1 + 4
 }
 
 type Small = Int where 0 <= it <= 30
@@ -133,19 +135,34 @@ fn drawn_system(name: Str, rooms: [DrawnRoom], start_speed: Speed) -> plan.Syste
   plan.System { name, fan, ducts }
 }
 
-// The rooms out of tolerance, and the total error, worked out from the words of NOTES.md.
-fn misses(targets: [Flow], flows: [Flow]) -> (Int, F64) {
-  var count = 0, total = 0.0
+// The points, the rooms out of tolerance and the total error, worked out from the words of
+// NOTES.md.
+data Misses { points: Int = 0, rooms: Int = 0, error: F64 = 0.0 }
+
+fn misses(targets: [Flow], flows: [Flow]) -> Misses {
+  var found = Misses {}
   for at, flow in flows {
-    if flow * 100 < targets[at] * 90 or flow * 100 > targets[at] * 110 { count += 1 }
-    total += (F64(flow) / F64(targets[at]) - 1.0).abs()
+    is_low = flow * 100 < targets[at] * 90
+    for tenths in 1..=10 {
+      if is_low and flow * 10 < targets[at] * tenths { found.points += 1 }
+    }
+
+    if is_low or flow * 100 > targets[at] * 110 { found.rooms += 1 }
+    found.error += (F64(flow) / F64(targets[at]) - 1.0).abs()
   }
 
-  (count, total)
+  found
+}
+
+// The program counts errors in millionths.
+fn Misses.is_no_worse_than(self, other: Misses) -> Bool {
+  if @points != other.points { return @points < other.points }
+  if @rooms != other.rooms { return @rooms < other.rooms }
+  @error <= other.error + 1e-5
 }
 
 // Whether the last round's settings did as well, in some round, as any others that the stuck motors
-// still allow. The program counts errors in millionths.
+// still allow.
 fn ends_at_best(targets: [Flow], rounds: [Measurement]) -> Bool {
   left = rounds[rounds.size - 1].reached
   stuck = List.filled_by(targets.size, at => at).filter(at => {
@@ -153,7 +170,7 @@ fn ends_at_best(targets: [Flow], rounds: [Measurement]) -> Bool {
   })
 
   is_fan_free = rounds.all(round => round.commanded.speed == round.reached.speed)
-  var here = List<(Int, F64)>(), anywhere = List<(Int, F64)>()
+  var here = List<Misses>(), anywhere = List<Misses>()
   for round in rounds {
     :steady(flows) = round.readings else continue
     if round.reached == left { here.push(misses(targets, flows)) }
@@ -163,7 +180,7 @@ fn ends_at_best(targets: [Flow], rounds: [Measurement]) -> Bool {
     }
   }
 
-  here.any(a => anywhere.all(b => a.0 < b.0 or (a.0 == b.0 and a.1 <= b.1 + 1e-5)))
+  here.any(a => anywhere.all(b => a.is_no_worse_than(b)))
 }
 
 test "the rules hold in any house, with any faults" (
@@ -211,7 +228,7 @@ test "the rules hold in any house, with any faults" (
       }
 
       targets = system.rooms.map(room => Flow(room.target))
-      if misses(targets, flows).0 == 0 { continue }
+      if misses(targets, flows).rooms == 0 { continue }
       all_within = false
       expect ends_at_best(targets, rounds)
     }
@@ -253,7 +270,9 @@ test "the run ends whatever the motors do, and at its best unless one keeps slip
       expect past.latest().reached == left and past.latest().readings == :steady(flows)
 
       targets = system.rooms.map(room => Flow(room.target))
-      if not may_slip and misses(targets, flows).0 > 0 { expect ends_at_best(targets, past.rounds) }
+      if not may_slip and misses(targets, flows).rooms > 0 {
+        expect ends_at_best(targets, past.rounds)
+      }
     }
   }
 }

@@ -60,9 +60,9 @@ fn openings(system: System, settings: Settings) -> List<F64> {
 
 // Margins come before the total error. Otherwise a room that can't be put right would drag the
 // others to the edge of their tolerance, where the sensors' noise decides whether they pass.
-fn rank(system: System, flows: [Flow]) -> (Int, Int, Int) {
-  (rooms_off_target, total_error) = judging.score(system, flows)
-  (rooms_off_target, rooms_without_margin(system, flows), total_error)
+fn rank(system: System, flows: [Flow]) -> (Int, Int, Int, Int) {
+  (points, rooms_off_target, total_error) = judging.score(system, flows)
+  (points, rooms_off_target, rooms_without_margin(system, flows), total_error)
 }
 
 fn rooms_without_margin(system: System, flows: [Flow]) -> Int {

@@ -28,6 +28,15 @@ test "the other rooms are balanced around a valve at its minimum" {
   expect judging.rooms_off_target(supply, exact_flows(supply, settings)) == [1]
 }
 
+test "a room whose valve is stuck nearly shut gets its air, though another is left HIGH" {
+  supply = cottage_with(`20, "min_step": 4`, `20, "min_step": 15`).systems[0]
+  current = Settings { speed: 50, steps: [50, 50, 50, 13] }
+  handling = [Handling {}, Handling {}, Handling {}, Handling { is_stuck: true }]
+  flows = exact_flows(supply, propose(supply, current, exact_flows(supply, current), handling))
+  expect supply.rooms.map(room => judging.level(flows[room.index], room.target, 5))
+    == [:ok, :high, :ok, :ok]
+}
+
 test "the rooms are balanced around a stuck fan" {
   supply = cottage().systems[0]
   current = Settings { ..wide_open(), speed: 70 }

@@ -103,7 +103,7 @@ pub fn History.best(self, system: System) -> Measurement? {
   @rounds.filter(round => @can_restore(round)).reversed().min_by(round => score(system, round))
 }
 
-fn score(system: System, round: Measurement) -> (Int, Int) {
+fn score(system: System, round: Measurement) -> (Int, Int, Int) {
   claim round.readings is :steady(flows) and result == judging.score(system, flows)
 
   :steady(flows) = round.readings else panic("only a round with readings is scored")

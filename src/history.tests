@@ -7,14 +7,18 @@ fn best_step(rounds: [Measurement]) -> Int? {
 }
 
 test "the best round needn't be the last, and an unsteady one never is" {
-  rounds = [bathroom_round(50, 50, 70), bathroom_round(30, 30, 46), bathroom_round(40, 40, 60)]
+  rounds = [bathroom_round(50, 50, 70), bathroom_round(30, 30, 54), bathroom_round(40, 40, 60)]
   expect best_step(rounds) == 30
   expect best_step([bathroom_round(50, 50, 70), bathroom_round(30, 30, none)]) == 50
   expect best_step([bathroom_round(50, 50, none)]) is none
 }
 
 test "a tie goes to the later round" {
-  expect best_step([bathroom_round(40, 40, 55), bathroom_round(30, 30, 45)]) == 30
+  expect best_step([bathroom_round(40, 40, 55), bathroom_round(30, 30, 55)]) == 30
+}
+
+test "a draught is better than a room that's short of air" {
+  expect best_step([bathroom_round(50, 50, 90), bathroom_round(30, 30, 47)]) == 50
 }
 
 test "a round from before a valve jammed somewhere else can't be the best" {

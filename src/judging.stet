@@ -9,8 +9,13 @@ pub spec fn is_within(flow: Flow, target: Target, tolerance: Tolerance) -> Bool 
   target.units * (100 - tolerance) <= flow.units * 100 <= target.units * (100 + tolerance)
 }
 
+pub spec fn is_low(flow: Flow, target: Target, tolerance: Tolerance) -> Bool {
+  flow.units * 100 < target.units * (100 - tolerance)
+}
+
 pub fn level(flow: Flow, target: Target, tolerance: Tolerance) -> Level {
   claim (result == :ok) == is_within(flow, target, tolerance)
+  claim (result == :low) == is_low(flow, target, tolerance)
   claim if result == :low { flow < target }
   claim if result == :high { flow > target }
 
@@ -65,23 +70,48 @@ pub fn is_balanced(home: House, round: [Measurement]) -> Bool {
   true
 }
 
-// A room's error in millionths of its target, rounded down. Too much air counts as too little does.
+pub spec fn has_low_room(system: System, flows: [Flow]) -> Bool {
+  any at in 0..min(flows.size, system.rooms.size) {
+    is_low(flows[at], system.rooms[at].target, system.tolerance)
+  }
+}
+
+// A LOW room gets a point for every tenth of its target that it lacks, or part of a tenth.
+spec fn points(flow: Flow, target: Target, tolerance: Tolerance) -> Int {
+  whole_tenths_received = (flow.units * 10).floor_div(target.units)
+  if is_low(flow, target, tolerance) { 10 - whole_tenths_received } else { 0 }
+}
+
+fn shortage_points(flow: Flow, target: Target, tolerance: Tolerance) -> Int {
+  claim result == points(flow, target, tolerance)
+
+  if level(flow, target, tolerance) != :low { return 0 }
+  ((target - flow).units * 10).ceil_div(target.units)
+}
+
+// A room's error either way, in millionths of its target, rounded down.
 spec fn error(flow: Flow, target: Target) -> Int {
   max(flow.units - target.units, target.units - flow.units) * 1_000_000 / target.units
 }
 
-// Lower is better: first the number of rooms out of tolerance, and then the sum of all the rooms'
-// errors, each in millionths of its target.
-pub fn score(system: System, flows: [Flow]) -> (Int, Int) {
+// Lower is better: first the rooms' points for lacking air, then the number of rooms out of
+// tolerance, and then the sum of all the rooms' errors, each in millionths of its target.
+pub fn score(system: System, flows: [Flow]) -> (Int, Int, Int) {
   require flows.size == system.rooms.size
-  claim result.0 == count_out_of_tolerance(system, flows)
-  claim result.1 == range_list(0, flows.size).sum(at => error(flows[at], system.rooms[at].target))
+  claim result.0 == range_list(0, flows.size)
+    .sum(at => { points(flows[at], system.rooms[at].target, system.tolerance) })
 
+  claim result.0 >= 0 and (result.0 > 0) == has_low_room(system, flows)
+  claim result.1 == count_out_of_tolerance(system, flows)
+  claim result.2 == range_list(0, flows.size).sum(at => error(flows[at], system.rooms[at].target))
+
+  total_points =
+    system.rooms.sum(room => shortage_points(flows[room.index], room.target, system.tolerance))
   total_error = system.rooms.sum(room => {
     (flows[room.index] - room.target).abs().units * 1_000_000 / room.target.units
   })
 
-  (rooms_off_target(system, flows).size, total_error)
+  (total_points, rooms_off_target(system, flows).size, total_error)
 }
 
 // The score never prefers readings that miss to readings that are on target.
@@ -92,11 +122,22 @@ pub proof fn on_target_scores_best(system: System, good: [Flow], bad: [Flow]) {
   claim score(system, good) < score(system, bad)
 }
 
-// Nor does it prefer readings in which no room is any closer to its target.
+// Nor does it prefer readings that leave a room LOW to any that don't, however HIGH those are.
+pub proof fn no_low_room_scores_better(system: System, enough: [Flow], short: [Flow]) {
+  require enough.size == system.rooms.size and short.size == system.rooms.size
+  require not has_low_room(system, enough) and has_low_room(system, short)
+  claim score(system, enough) < score(system, short)
+}
+
+// Nor readings in which no room is any closer to its target, and no LOW room has more air.
 pub proof fn closer_never_scores_worse(system: System, near: [Flow], far: [Flow]) {
   require near.size == system.rooms.size and far.size == system.rooms.size
   require every at, room in system.rooms {
     (near[at].units - room.target.units).abs() <= (far[at].units - room.target.units).abs()
+  }
+
+  require every at, room in system.rooms {
+    if is_low(near[at], room.target, system.tolerance) { far[at] <= near[at] }
   }
 
   claim score(system, near) <= score(system, far)
@@ -107,6 +148,12 @@ pub proof fn closer_never_scores_worse(system: System, near: [Flow], far: [Flow]
   }
 
   prove count_out_of_tolerance(system, near) <= count_out_of_tolerance(system, far)
+
+  sum_le(
+    range_list(0, near.size),
+    at => points(near[at], system.rooms[at].target, system.tolerance),
+    at => points(far[at], system.rooms[at].target, system.tolerance),
+  )
 
   sum_le(
     range_list(0, near.size),

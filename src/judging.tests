@@ -24,9 +24,25 @@ test balanced_with {
   :steady([55, 20, 40, 25]), :unsteady([])           => false
 }
 
-test "fewer rooms out of tolerance is better, and then less error" {
+test shortage_points {
+  95.0, 100, 5  => 0
+  94.9, 100, 5  => 1
+  94.0, 100, 5  => 1
+  90.0, 100, 5  => 1
+  80.0, 100, 5  => 2
+  79.9, 100, 5  => 3
+  0.0, 100, 5   => 10
+  300.0, 100, 5 => 0
+  80.0, 100, 20 => 0
+  79.9, 100, 20 => 3
+}
+
+test "fewer points is better, then fewer rooms out of tolerance, and then less error" {
   extract = cottage().systems[1]
-  expect score(extract, [65, 50, 25]) == (0, 0)
-  expect score(extract, [65, 51, 25]) < score(extract, [65, 50, 24])
+  expect score(extract, [65, 50, 25]) == (0, 0, 0)
+  expect score(extract, [130, 100, 50]) < score(extract, [65, 47, 25])
+  expect score(extract, [65, 46, 23]) < score(extract, [65, 39.9, 25])
+  expect score(extract, [65, 40, 25]) < score(extract, [65, 47, 23.5])
   expect score(extract, [65, 50, 40]) < score(extract, [65, 53, 27])
+  expect score(extract, [65, 51, 25]) < score(extract, [65, 50, 24])
 }

@@ -1,6 +1,7 @@
 // These tests run the real main on a simulated machine.
 import unix
 import server/scenarios { CommandResult, becomes_true, run_command, start_command }
+import ./plan { Flow }
 import ./samples { cottage_json }
 
 fn with_tool(scene: fn()) {
@@ -124,6 +125,69 @@ test "valves that never moved aren't said to have swung" with scenarios {
     printed = run_command(three_stuck).stdout
     expect printed.count("valve stuck") == 3 and not printed.contains("swung")
     expect printed.contains("Abandoned, because no better settings were found.")
+  })
+}
+
+test "a room isn't starved to put right those that have too much" with scenarios {
+  with_tool(() => {
+    printed = run_command(three_stuck).stdout
+    expect printed.count("HIGH    valve stuck") == 3 and not printed.contains("LOW")
+  })
+}
+
+// A flat whose valves can't move, so that only the fan's speed is chosen.
+const flat_json = `
+  {"name": "Flat", "systems": [{"name": "Supply",
+    "fan": {"max_pressure": 2000, "max_flow": 500, SPEEDS}, "ducts": [
+    {"length": 9, "diameter": 75, "room": {"name": "Bedroom", "target": BEDROOM, "min_step": 50}},
+    {"length": 8, "diameter": 75, "room": {"name": "Store", "target": STORE, "min_step": 50}}]}]}
+  `
+
+fn expect_flat(speeds: (Int, Int, Int), bedroom: Flow, store: Flow, left_at: Int, rows: [Text]) {
+  (slowest, fastest, start) = speeds
+  plan = flat_json
+    .replace(
+      "SPEEDS",
+      "\"min_speed\": {slowest}, \"max_speed\": {fastest}, \"start_speed\": {start}",
+    )
+    .replace("BEDROOM", "{bedroom}")
+    .replace("STORE", "{store}")
+  abandoned = run_command("- --speedup 100000 --rounds 2", input: plan)
+  expect abandoned.exit_code == 1 and abandoned.stdout == """
+    Flat: NOT BALANCED after 2 rounds
+
+    Supply: fan at {left_at}%, tolerance ±5%
+    Room     Target m³/h  Flow m³/h   Error  Valve  Result  Notes
+    {rows.join("\n")}
+    Abandoned, because the rounds ran out.
+    Left at the best measured settings that can still be reached.
+
+    """
+}
+
+test "the fewest points come before the rooms out of tolerance, and the error" with scenarios {
+  with_tool(() => {
+    expect_flat(speeds: (8, 16, 8), bedroom: 30, store: 16, left_at: 16, rows: [
+      "Bedroom         30.0       30.0    0.0%  50/50  ok",
+      "Store           16.0       31.8  +98.8%  50/50  HIGH    at its minimum step",
+    ])
+    expect_flat(speeds: (8, 15, 8), bedroom: 34, store: 16, left_at: 15, rows: [
+      "Bedroom         34.0       28.1  -17.4%  50/50  LOW     fully open",
+      "Store           16.0       29.8  +86.3%  50/50  HIGH    at its minimum step",
+    ])
+  })
+}
+
+test "more air is only worth a HIGH room if it saves a point" with scenarios {
+  with_tool(() => {
+    expect_flat(speeds: (15, 16, 16), bedroom: 34.5, store: 29.5, left_at: 15, rows: [
+      "Bedroom         34.5       28.1  -18.6%  50/50  LOW     fully open",
+      "Store           29.5       29.8   +1.1%  50/50  ok",
+    ])
+    expect_flat(speeds: (15, 16, 15), bedroom: 37.5, store: 29.5, left_at: 16, rows: [
+      "Bedroom         37.5       30.0  -20.0%  50/50  LOW     fully open",
+      "Store           29.5       31.8   +7.8%  50/50  HIGH    at its minimum step",
+    ])
   })
 }
 

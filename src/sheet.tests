@@ -56,7 +56,7 @@ test "the sheet only says that a system is at its best settings if it is" {
 }
 
 const broken_down_sheet = """
-  Alder Cottage: NOT BALANCED after 7 rounds
+  Alder Cottage: NOT BALANCED after 8 rounds
 
   Supply: fan stuck at 50%, tolerance ±5%
   Room          Target m³/h  Flow m³/h   Error  Valve  Result  Notes
@@ -67,11 +67,11 @@ const broken_down_sheet = """
   Abandoned, because the rounds ran out.
   Left at the best measured settings that can still be reached.
 
-  Extract: fan at 57%, tolerance ±5%
-  Room      Target m³/h  Flow m³/h   Error  Valve  Result  Notes
-  Kitchen          65.0       71.1   +9.4%  45/50  HIGH    valve stuck
-  Bathroom         50.0       42.4  -15.2%  43/50  LOW
-  Utility          25.0        1.3  -94.8%  17/50  LOW     swung back and forth
+  Extract: fan at 100%, tolerance ±5%
+  Room      Target m³/h  Flow m³/h    Error  Valve  Result  Notes
+  Kitchen          65.0        0.5   -99.3%  10/50  LOW     valve stuck
+  Bathroom         50.0        2.0   -96.0%  16/50  LOW     swung back and forth
+  Utility          25.0      127.3  +409.2%  50/50  HIGH    swung back and forth
   Abandoned, because the rounds ran out.
   NOT left at the best measured settings, because a stuck motor kept slipping.
 
@@ -80,7 +80,7 @@ const broken_down_sheet = """
 test "the whole sheet of a house whose motors broke down" {
   breakdowns = [
     Breakdown { system: 0, motor: :fan, from_round: 1 },
-    Breakdown { system: 1, motor: :valve(0), from_round: 1, slips_to: [10, 45] },
+    Breakdown { system: 1, motor: :valve(0), from_round: 2, slips_to: [10, 25] },
   ]
   with Rig = UnreliableRig(cottage(), breakdowns) {
     run = balancing.balance(cottage(), 3, Pace.start(1), _ => {})
@@ -88,7 +88,7 @@ test "the whole sheet of a house whose motors broke down" {
 
     extract = cottage().systems[1]
     left = measuring.positions(extract)
-    expect left.speed == 57 and left.steps == [45, 43, 17]
-    expect true_flows(extract, left) == [71.1, 42.4, 1.3]
+    expect left.speed == 100 and left.steps == [10, 16, 50]
+    expect true_flows(extract, left) == [0.5, 2.0, 127.3]
   }
 }
