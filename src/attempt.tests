@@ -123,3 +123,25 @@ test "a system that's built to plan is balanced if it can be, though its rooms h
   expect judging.is_on_target(system, attempt.history.latest())
     or system.rooms.any(room => attempt.history.reversals(system, room) >= 6)
 }
+
+type Share = Int where 60 <= it <= 100
+
+test "no room is left LOW by a coarse valve, when the fan has air to spare" (
+  steps: [CoarseStep; 3],
+  percents: [Share; 3],
+) {
+  // These settings leave no room LOW, though the targets may fall between two steps.
+  enough = Settings { speed: 70, steps: steps.map(step => Step(step)) }
+  flows = exact_flows(coarse_extract([65, 50, 25]), enough)
+  system = coarse_extract(List.filled_by(3, at => Flow.units(flows[at].units * percents[at] / 100)))
+
+  // The fan is stuck, so no other speed can make the nearest steps fit.
+  found = exact_round(system, Settings { speed: 70, steps: [3, 3, 3] })
+  var attempt = Attempt(Measurement { ..found, commanded: Settings { ..found.reached, speed: 60 } })
+  while attempt.next_settings(system, none) is some(settings) {
+    attempt.record(exact_round(system, settings))
+  }
+
+  left = exact_flows(system, attempt.history.latest().reached)
+  expect system.rooms.all(room => left[room.index] * 100 >= room.target * 95)
+}

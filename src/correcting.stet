@@ -3,7 +3,7 @@
 import ./airflow { Network, opening }
 import ./house { System }
 import ./judging
-import ./plan { Flow }
+import ./plan { Flow, Step }
 import ./settings { Settings }
 
 const refinements = 40
@@ -41,17 +41,42 @@ pub fn propose(
       if handling[at].is_stuck { current.steps[at] } else { airflow.nearest_step(room, ideal[at]) }
     })
 
-    candidate = Settings { speed, steps }
-    expected = forecast.flows(candidate)
-    if rooms_without_margin(system, expected) == 0 { return candidate }
-    candidate_rank = rank(system, expected)
-    if candidate_rank < best_rank {
-      best = candidate
-      best_rank = candidate_rank
+    // The nearest step can leave a room LOW, so wider ones are tried too. Each takes air from the
+    // other rooms, whose valves may then have to follow.
+    var candidate = Settings { speed, steps }
+    for _ in 0..refinements {
+      expected = forecast.flows(candidate)
+      if rooms_without_margin(system, expected) == 0 { return candidate }
+      candidate_rank = rank(system, expected)
+      if candidate_rank < best_rank {
+        best = candidate
+        best_rank = candidate_rank
+      }
+
+      if not widen_low_rooms(system, edit candidate.steps, expected, handling) { break }
     }
   }
 
   best
+}
+
+// Opens each LOW room's valve by a step, if it can, and returns whether any could be.
+fn widen_low_rooms(
+  system: System,
+  edit steps: [Step],
+  flows: [Flow],
+  handling: [Handling],
+) -> Bool {
+  var has_widened = false
+  for at, room in system.rooms {
+    if handling[at].is_stuck or steps[at] >= room.max_step { continue }
+    if judging.level(flows[at], room.target, system.tolerance) == :low {
+      steps[at] += 1
+      has_widened = true
+    }
+  }
+
+  has_widened
 }
 
 fn openings(system: System, settings: Settings) -> List<F64> {
