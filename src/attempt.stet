@@ -37,6 +37,26 @@ pub spec fn Attempt.may_be_left(self, system: System) -> Bool {
   if @history.best(system) is some(best) { best.reached == latest.reached } else { true }
 }
 
+// If any settings that can still be reached left no room LOW, a system is left at settings that did
+// too, unless it has used up its returns.
+pub proof fn no_room_is_starved(attempt: Attempt, system: System, reachable: Measurement) {
+  spec past = attempt.history
+
+  require attempt.may_be_left(system)
+  require past.rounds.has(reachable) and past.can_restore(reachable)
+  require has_enough_air(system, reachable)
+
+  claim if past.best(system) returns _ and attempt.returns < 3 + past.stuck_motor_count(system) {
+    any round in past.rounds {
+      round.reached == past.latest().reached and has_enough_air(system, round)
+    }
+  }
+}
+
+spec fn has_enough_air(system: System, round: Measurement) -> Bool {
+  round.readings is :steady(flows) and not judging.has_low_room(system, flows)
+}
+
 // Whether a reason for giving up is true just after a system's latest round, given what has stopped
 // the run, if anything. A round with no readings says nothing about anything but the readings.
 pub spec fn is_true_reason(reason: Reason, system: System, past: History, stop: Reason?) -> Bool {

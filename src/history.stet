@@ -67,7 +67,7 @@ pub fn History.reversals(self, system: System, room: Room) -> Int {
 pub fn History.has_swung(self, system: System, room: Room) -> Bool { @reversals(system, room) >= 2 }
 
 // A round can be gone back to if it has readings, and had every stuck motor where it is now.
-fn History.can_restore(self, round: Measurement) -> Bool {
+pub fn History.can_restore(self, round: Measurement) -> Bool {
   require round.reached.steps.size == @latest().reached.steps.size
   spec now = @latest().reached
   claim result

@@ -126,6 +126,7 @@ fn row(system: System, room: Room, past: History) -> List<Text> {
     result[2] == "{flows[room.index]}"
       and result[3] == percent_off(flows[room.index], room.target)
       and (result[5] == "ok") == judging.is_within(flows[room.index], room.target, system.tolerance)
+      and (result[5] == "LOW") == judging.is_low(flows[room.index], room.target, system.tolerance)
   } else {
     result[2] == "-" and result[5] == "NO READING"
   }
