@@ -58,7 +58,7 @@ spec fn has_enough_air(system: System, round: Measurement) -> Bool {
 }
 
 // Whether a reason for giving up is true just after a system's latest round, given what has stopped
-// the run, if anything. A round with no readings says nothing about anything but the readings.
+// the run, if anything. Unsteady readings come first, since more rounds wouldn't cure them.
 pub spec fn is_true_reason(reason: Reason, system: System, past: History, stop: Reason?) -> Bool {
   if past.latest().readings is :unsteady(_) { return reason == :unsteady }
   if stop is some(cause) { return reason == cause }

@@ -99,6 +99,7 @@ fn Run.record(edit self, round: [Measurement]) {
   require round.size == @attempts.size
   claim @attempts.size == old @attempts.size and @rounds == old @rounds + 1
   claim every at in 0..round.size { @attempts[at].returns == (old @attempts)[at].returns }
+  claim every at in 0..round.size { @attempts[at].abandoned == (old @attempts)[at].abandoned }
   claim @returns() == (old self).returns()
   claim every at in 0..round.size {
     @attempts[at].history.rounds == (old @attempts)[at].history.rounds + [round[at]]
