@@ -27,7 +27,7 @@
 - A motor that gets no closer for 10 seconds is no longer waited for. A valve or fan that still hasn't arrived when the readings end is stuck for the rest of the run, and corrections leave it where it is. Its last command isn't taken back, so one that was only very late could still move after the run.
 - A stuck valve or fan doesn't stop the house from being balanced if every room is within tolerance. The sheet still names it.
 - Corrections aim for the slowest fan that puts every room within a third of the tolerance. If they can't put every room within tolerance, they aim for the best settings, so a valve that's stuck nearly shut can leave other rooms HIGH, and a coarse valve is opened past its nearest step if that saves a point.
-- A room has swung once it has crossed from too high to too low, or back, twice. Its corrections then shrink with each crossing, and at the sixth its system is abandoned. Once a valve is known to be stuck, none of its room's crossings count, even the earlier ones.
+- A room has swung once it has crossed from too high to too low, or back, twice. Its corrections then shrink with each crossing, and at the sixth its system is abandoned. Once a valve is known to be stuck, none of its room's crossings count, even the earlier ones. A valve that was never sent anywhere else can't be known to be stuck, so it's treated as one that works.
 - Settings that have missed twice aren't tried again. If an eased correction leads back to them, the full one is made, and if that does too, the system is abandoned.
 - A system keeps the first reason that it's given for being abandoned. Unsteady readings come before an interruption or the last round. When the corrections run out of settings to try, it's put down to swinging if any room that's off target has swung.
 - Each room has one valve. Room names must differ across the house, and so must system names, whatever their case.
