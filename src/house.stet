@@ -1,11 +1,23 @@
 // A checked plan, with each duct tree laid out as a list. Only this module can make a Room, so the
 // limits on a valve are always the installer's.
 import json
+import system { unquoted_line }
 import unicode
-import ./plan { Fan, SettleSeconds, Step, Target, Tolerance }
+import ./plan { Fan, Flow, Percent, SettleSeconds, Step, Target, Tolerance }
 
-pub type House { pub readonly name: Text, pub readonly systems: List<System> }
+// The name of the mode that has the rooms' own targets.
+pub const normal_name: Str = "Normal"
+
+pub type House {
+  pub readonly name: Text,
+  pub readonly systems: List<System>,
+  pub readonly modes: List<Mode> = [],  // apart from Normal
+}
   claim every at, system in @systems { system.index == at }
+
+// Other flows for the same house, such as boost or night. It has a target for each room of each
+// system.
+pub type Mode { pub readonly name: Text, pub readonly targets: List<List<Target>> }
 
 // One fan, with all the ducts and rooms that share its air.
 pub type System {
@@ -47,6 +59,44 @@ pub NoSuchRoom is Shown {
   fn text(self) -> LogLine { "the plan has no room named {@name}" }
 }
 
+pub type BadMode =
+  | named_normal
+  | repeated_room(mode: Text, room: Text)
+  | out_of_range(mode: Text, room: Text, target: Flow)
+
+pub BadMode is Shown {
+  fn text(self) -> LogLine {
+    match self {
+      :named_normal => "no mode can be named Normal, which is the rooms' own targets"
+      :repeated_room(mode, room) => "the mode {mode} has two targets for {room}"
+      :out_of_range(mode, room, target) =>
+        "the mode {mode} gives {room} a target of {target}, which must be 1 to 100000"
+    }
+  }
+}
+
+// Returns the house with a mode's targets in place of its own.
+pub fn House.in_mode(self, mode: Mode) -> House {
+  // Nothing else changes, so neither do the tolerance and the motors' limits.
+  claim result.systems.size == @systems.size
+  claim every at, system in @systems {
+    identical(result.systems[at], system.with_targets(mode.targets[at]))
+  }
+
+  House {
+    name: @name,
+    systems: @systems.map(system => system.with_targets(mode.targets[system.index])),
+  }
+}
+
+fn System.with_targets(self, targets: [Target]) -> System {
+  claim identical(result, System { ..self, rooms: result.rooms })
+  claim result.rooms.size == @rooms.size
+  claim every at, room in @rooms { result.rooms[at] == Room { ..room, target: targets[at] } }
+
+  System { ..self, rooms: @rooms.map(room => Room { ..room, target: targets[room.index] }) }
+}
+
 pub fn House.room(self, name: Str) -> Room {
   key = unicode.name_key(name)
   for system in @systems {
@@ -59,7 +109,7 @@ pub fn House.room(self, name: Str) -> Room {
 }
 
 pub fn House.parse(source: [u8]) -> House {
-  written = json.decode_strict<plan.House>(source)
+  written = json.decode_strict<plan.House>(source) catch e { fail naming_the_room(e) }
   var systems = List<System>()
   for index, entry in written.systems {
     var system = System {
@@ -76,7 +126,48 @@ pub fn House.parse(source: [u8]) -> House {
 
   refuse_repeats(systems.map(system => system.name))
   refuse_repeats(systems.flat_map(system => system.rooms.map(room => room.name)))
-  House { name: written.name, systems }
+  refuse_repeats(written.modes.map(mode => mode.name))
+  modes = written.modes.map(mode => Mode(mode, systems))
+  House { name: written.name, systems, modes }
+}
+
+// An error's message has a * in place of a map's key, which here is the room in a mode's `targets`.
+fn naming_the_room(take error: json.Error) -> json.Error {
+  if not error.logged_path().contains(".targets.*") { return error }
+  path = unquoted_line(error.path)
+  error.with_logged_path(path)
+}
+
+fn Mode.new(written: plan.Mode, systems: [System]) -> Mode {
+  if unicode.name_key(written.name) == unicode.name_key(normal_name) { fail BadMode.named_normal }
+  named = named_targets(written, systems)
+  targets = systems.map(system => system.rooms.map(room => {
+    target = named.get(room.name) else scaled(room.target, written.percent)
+    Target.of(target) else fail BadMode.out_of_range(written.name, room.name, target)
+  }))
+
+  Mode { name: written.name, targets }
+}
+
+// Returns a mode's `targets`, with each name spelled as its room has it.
+fn named_targets(written: plan.Mode, systems: [System]) -> Map<Text, Flow> {
+  names = systems.flat_map(system => system.rooms.map(room => room.name))
+  spellings = Map.of(names, name => (unicode.name_key(name), name))
+  var targets = Map<Text, Flow>()
+  for name, target in written.targets {
+    room = spellings.get(unicode.name_key(name)) else fail NoSuchRoom { name }
+    if targets.has(room) { fail BadMode.repeated_room(written.name, room) }
+    targets[room] = target
+  }
+
+  targets
+}
+
+fn scaled(target: Target, percent: Percent) -> Flow {
+  // It's the nearest tenth, and a half goes up.
+  claim -50 < result.units * 100 - target.units * percent <= 50
+
+  Flow.units((target.units * percent + 50) / 100)
 }
 
 fn System.add_duct(edit self, duct: plan.Duct, parent: Size?) {

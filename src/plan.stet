@@ -9,6 +9,7 @@ pub type Step = Int where 0 <= it <= 10_000   // A valve is as closed as it gets
 pub type Speed = Int where 1 <= it <= 100     // in percent of the fan's full speed
 pub type Tolerance = Int where 1 <= it <= 99  // in percent of a room's target
 pub type SettleSeconds = Int where 0 <= it <= 3600
+pub type Percent = Int where 1 <= it <= 1000  // of a room's own target
 
 type Pascals = Int where 1 <= it <= 100_000
 type Meters = F64 where 0.0 <= it <= 10_000.0, "must be 0 to 10000"
@@ -19,8 +20,14 @@ fn is_name(text: Str) -> Bool {
   not unicode.trim(text).is_empty() and not text.chars.any(c => c.is_unsafe_to_print())
 }
 
-pub data House { name: Name, tolerance_percent: Tolerance = 5, systems: List<System> }
-  where systems.size > 0, "a house needs at least one duct system"
+pub data House {
+  name: Name,
+  tolerance_percent: Tolerance = 5,
+  systems: List<System>,
+  modes: List<Mode> = [],
+} where systems.size > 0, "a house needs at least one duct system"
+
+pub data Mode { name: Name, percent: Percent = 100, targets: Map<Text, Target> = Map() }
 
 pub data System { name: Name, settle_seconds: SettleSeconds = 20, fan: Fan, ducts: List<Duct> }
   where ducts.size > 0, "a system needs at least one duct"

@@ -18,6 +18,11 @@ pub fn cottage_with(before: Str, after: Str) -> House {
   House.parse(cottage_json.replace(before, after))
 }
 
+// The cottage, with these modes, in JSON.
+pub fn cottage_with_modes(modes: Str) -> House {
+  cottage_with(`"systems":`, `"modes": [` + modes + `], "systems":`)
+}
+
 pub fn simulated(home: House, faults: [(Str, FaultKind)], pace: Pace, seed: Int = 1) -> Simulator {
   placed = faults.map(((name, kind)) => Fault { room: home.room(name), kind })
   Simulator(home, placed, seed, pace)
