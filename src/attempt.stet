@@ -27,6 +27,10 @@ pub fn Attempt.new(take first: Measurement) -> Attempt {
 
 pub fn Attempt.record(edit self, take measurement: Measurement) { @history.add(measurement) }
 
+pub fn Attempt.note_stuck_motors(edit self, system: System, other: Attempt) {
+  @history.note_stuck_motors(system, other.history)
+}
+
 // A system is on target, or was abandoned at the best settings that it can reach, or has been sent
 // back to them three times, and once more for each stuck motor.
 pub spec fn Attempt.may_be_left(self, system: System) -> Bool {

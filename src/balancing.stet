@@ -1,4 +1,4 @@
-// The run: rounds in which all the duct systems are moved and measured side by side.
+// One mode's run: rounds in which all the duct systems are moved and measured side by side.
 import tasks
 import ./attempt { Attempt, Reason, is_true_reason, most_returns }
 import ./house { House, System }
@@ -21,8 +21,15 @@ pub fn Run.is_balanced(self, home: House) -> Bool {
 }
 
 // Tries no new settings after `max_rounds` or a cancel, but may take more rounds to go back to the
-// best ones. The first round measures the house as it was found.
-pub fn balance(home: House, max_rounds: Int, pace: Pace, on_round: fn(Run)) -> Run {
+// best ones. The first round measures the house as it was found. Of the `previous` mode's run, only
+// the stuck motors carry over.
+pub fn balance(
+  home: House,
+  max_rounds: Int,
+  pace: Pace,
+  on_round: fn(Run),
+  previous: read Run? = none,
+) -> Run {
   claim every at in 0..home.systems.size { result.attempts[at].may_be_left(home.systems[at]) }
 
   // The histories hold just what was measured, round by round, up to the last time that anything
@@ -56,6 +63,7 @@ pub fn balance(home: House, max_rounds: Int, pace: Pace, on_round: fn(Run)) -> R
     rounds: 1,
   }
 
+  if previous is some(other) { run.note_stuck_motors(home, other) }
   loop {
     invariant measure_all.calls.size == run.rounds
     invariant every number, call in measure_all.calls {
@@ -108,6 +116,10 @@ fn Run.record(edit self, round: [Measurement]) {
   for at, measurement in round { @attempts[at].record(measurement) }
 
   @rounds += 1
+}
+
+pub fn Run.note_stuck_motors(edit self, home: House, other: Run) {
+  for at, system in home.systems { @attempts[at].note_stuck_motors(system, other.attempts[at]) }
 }
 
 fn reason_to_stop(rounds: Int, max_rounds: Int) -> Reason? {

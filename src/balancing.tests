@@ -2,7 +2,7 @@ import json
 import sim
 import ./plan { Flow, Speed }
 import ./rig { Rig }
-import ./samples { cottage, cottage_with, simulated }
+import ./samples { cottage, cottage_with, cottage_with_modes, simulated }
 import ./settings { Motor }
 import ./simulator { FaultKind }
 import ./unreliable { Breakdown, Position, UnreliableRig, true_flows }
@@ -101,6 +101,22 @@ test "a valve that slips on every way back doesn't keep the run going" {
 
   // The supply system's one return comes first, and this valve slips off its best during it.
   expect run.attempts[1].returns == 4 and run.rounds == 3 + 1 + 4
+}
+
+test "a mode starts where the last one ended, and leaves its stuck motors alone" {
+  home = cottage_with_modes(`{"name": "Night", "percent": 60}`)
+  pace = Pace.start(1)
+  with Rig = simulated(home, [("Study", :stuck)], pace) {
+    normal = balance(home, 20, pace, _ => {})
+    night = balance(home.in_mode(home.modes[0]), 20, pace, _ => {}, normal)
+    for at, each in night.attempts {
+      expect each.history.rounds[0].commanded == normal.attempts[at].history.latest().reached
+    }
+
+    supply = night.attempts[0].history
+    expect supply.is_stuck(1) and supply.rounds.all(round => round.commanded.steps[1] == 50)
+    expect reasons(night)[1] is none and night.attempts[1].history.latest().reached.speed < 40
+  }
 }
 
 type Small = Int where 0 <= it <= 30

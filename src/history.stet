@@ -1,15 +1,19 @@
-// What the rounds so far show about one duct system.
+// What one mode's rounds so far show about one duct system.
 import ./house { Room, System }
 import ./judging { Level }
 import ./measuring { Measurement }
+import ./settings { Motor }
 
-// One measurement for each round, oldest first.
-pub type History { pub readonly rounds: List<Measurement> } where rounds.size > 0
+pub type History {
+  pub readonly rounds: List<Measurement>,            // oldest first
+  pub readonly stuck_elsewhere: Set<Motor> = Set(),  // the motors that stuck in other modes
+} where rounds.size > 0
 
 pub fn History.new(take first: Measurement) -> History { History { rounds: [first] } }
 
 pub fn History.add(edit self, take measurement: Measurement) {
   claim @rounds == old @rounds + [measurement]
+  claim @stuck_elsewhere == old @stuck_elsewhere
 
   @rounds.push(measurement)
 }
@@ -20,22 +24,45 @@ pub fn History.latest(self) -> read Measurement {
   @rounds[@rounds.size - 1]
 }
 
-// A valve that has once failed to arrive isn't relied on again.
-pub fn History.is_stuck(self, room: Int) -> Bool {
-  claim result == any round in @rounds {
-    round.reached.steps.get(room) != round.commanded.steps.get(room)
+// Whether a motor ended some round away from where it was sent, in this mode or another.
+pub spec fn History.has_stuck(self, motor: Motor) -> Bool {
+  @stuck_elsewhere.has(motor) or any round in @rounds {
+    match motor {
+      :fan => round.reached.speed != round.commanded.speed
+      :valve(at) => round.reached.steps.get(at) != round.commanded.steps.get(at)
+    }
   }
+}
+
+// A valve that has once failed to arrive isn't relied on again.
+pub fn History.is_stuck(self, room: Size) -> Bool {
+  claim result == @has_stuck(:valve(room))
 
   // A valve that isn't where it was last sent never passes for a sound one.
   claim result or @latest().reached.steps[room] == @latest().commanded.steps[room]
 
   @rounds.any(round => round.reached.steps[room] != round.commanded.steps[room])
+    or @stuck_elsewhere.has(:valve(room))
 }
 
 pub fn History.is_fan_stuck(self) -> Bool {
-  claim result == any round in @rounds { round.reached.speed != round.commanded.speed }
+  claim result == @has_stuck(:fan)
 
-  @rounds.any(round => round.reached.speed != round.commanded.speed)
+  @rounds.any(round => round.reached.speed != round.commanded.speed) or @stuck_elsewhere.has(:fan)
+}
+
+// Takes note of the motors that another mode's history of this system knows to be stuck.
+pub fn History.note_stuck_motors(edit self, system: System, other: History) {
+  claim @rounds == old @rounds
+  claim every motor: Motor {
+    @stuck_elsewhere.has(motor)
+      == ((old @stuck_elsewhere).has(motor) or (motor.is_on(system) and other.has_stuck(motor)))
+  }
+
+  if other.is_fan_stuck() { @stuck_elsewhere.add(:fan) }
+  for at in 0..system.rooms.size {
+    if other.is_stuck(at) { @stuck_elsewhere.add(:valve(at)) }
+  }
 }
 
 pub fn History.stuck_motor_count(self, system: System) -> Int {

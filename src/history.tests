@@ -53,3 +53,16 @@ test reversals_in {
   [70, 40]         => 1
   [70, 40, 50, 60] => 2
 }
+
+test "a motor that stuck in another mode is stuck here, and its room hasn't swung" {
+  extract = cottage().systems[1]
+  var here = History { rounds: [70, 40, 60].map(flow => bathroom_round(30, 30, Flow(flow))) }
+  here.note_stuck_motors(extract, History(bathroom_round(20, 20, 30)))
+  expect here.stuck_motor_count(extract) == 0 and here.has_swung(extract, extract.rooms[1])
+
+  var jammed = bathroom_round(20, 30, 50)
+  jammed.reached.speed = 70
+  here.note_stuck_motors(extract, History(jammed))
+  expect here.is_stuck(1) and here.is_fan_stuck() and here.stuck_motor_count(extract) == 2
+  expect here.rounds.size == 3 and not here.has_swung(extract, extract.rooms[1])
+}

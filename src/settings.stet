@@ -3,6 +3,10 @@ import ./plan { Speed, Step }
 
 pub type Motor = fan | valve(room: Size)
 
+pub spec fn Motor.is_on(self, system: System) -> Bool {
+  if self is :valve(at) { at < system.rooms.size } else { true }
+}
+
 // The position of one system's fan, and of the valve in each of its rooms.
 pub data Settings { speed: Speed, steps: List<Step> }
 
