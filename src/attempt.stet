@@ -31,6 +31,12 @@ pub fn Attempt.note_stuck_motors(edit self, system: System, other: Attempt) {
   @history.note_stuck_motors(system, other.history)
 }
 
+// Gives the system another chance, with all that its rounds so far have shown.
+pub fn Attempt.reopen(edit self) {
+  @abandoned = none
+  @returns = 0
+}
+
 // A system is on target, or was abandoned at the best settings that it can reach, or has been sent
 // back to them three times, and once more for each stuck motor.
 pub spec fn Attempt.may_be_left(self, system: System) -> Bool {

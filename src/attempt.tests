@@ -59,6 +59,21 @@ test "a system keeps its reason if the valve that swung then jams on the way bac
   expect not attempt.history.has_swung(extract(), extract().rooms[1])
 }
 
+test "a system that's reopened is corrected again, unless its room has crossed six times" {
+  var attempt = after([(40, 55), (20, 30)])
+  _ = attempt.next_settings(extract(), :out_of_rounds)
+  attempt.record(bathroom_round(40, 40, 55))
+  attempt.reopen()
+  expect attempt.next_settings(extract(), none) is some(settings) and settings.steps[1] < 40
+  expect attempt.abandoned is none and attempt.returns == 0
+
+  var swung = after(six_crossings)
+  _ = swung.next_settings(extract(), :out_of_rounds)
+  swung.reopen()
+  _ = swung.next_settings(extract(), none)
+  expect swung.abandoned == :swinging
+}
+
 test "an unsteady system goes back to settings that were measured, if there are any" {
   var once_steady = after([(50, 70), (30, none)]), never_steady = after([(50, none)])
   expect once_steady.next_settings(extract(), none) == bathroom_round(50, 50, 70).reached

@@ -39,23 +39,8 @@ pub fn balance(
     call.result is some(round) and result.has_round(number, round)
   }
 
-  // Each round after the first has the settings that were last chosen.
-  claim before measure_all(_, settings, _) {
-    if measure_all called {
-      last Run.next_settings returned some(chosen) and chosen == settings
-    }
-  }
-
-  // The systems are only told that the rounds ran out if they did.
-  claim before Run.next_settings(_, _, stop) {
-    stop is none
-      or stop == :interrupted
-      or (stop == :out_of_rounds and measure_all.calls.size >= max_rounds)
-  }
-
   // Whatever the motors do, the rounds run out.
-  claim measure_all.calls.size
-    <= max(max_rounds, 1) + home.systems.sum(system => most_returns(system))
+  claim measure_all.calls.size <= most_rounds(home, max_rounds)
 
   as_found = home.systems.map(system => measuring.positions(system))
   var run = Run {
@@ -64,20 +49,81 @@ pub fn balance(
   }
 
   if previous is some(other) { run.note_stuck_motors(home, other) }
+  run.finish(home, max_rounds, pace, on_round)
+  run
+}
+
+// Sends every system back to where this run left it, from where the `previous` mode's run did.
+// That's the first of another `max_rounds` rounds.
+pub fn Run.resume(
+  edit self,
+  home: House,
+  max_rounds: Int,
+  pace: Pace,
+  on_round: fn(Run),
+  previous: Run,
+) {
+  claim every at in 0..home.systems.size { @attempts[at].may_be_left(home.systems[at]) }
+  claim @rounds == old @rounds + measure_all.calls.size
+  claim every number, call in measure_all.calls {
+    call.result is some(round) and @has_round(old @rounds + number, round)
+  }
+
+  claim 1 <= measure_all.calls.size <= most_rounds(home, max_rounds)
+
+  @note_stuck_motors(home, previous)
+  way_back = List.filled_by(@attempts.size, at => {
+    @attempts[at].history.way_back(previous.attempts[at].history.latest().reached)
+  })
+
+  for edit each in @attempts { each.reopen() }
+  @record(measure_all(home, way_back, pace))
+  @finish(home, max_rounds, pace, on_round)
+}
+
+// Takes more rounds until every system may be left. The latest round is the first of `max_rounds`.
+fn Run.finish(edit self, home: House, max_rounds: Int, pace: Pace, on_round: fn(Run)) {
+  proved require @is_within_returns(home)
+  claim every at in 0..home.systems.size { @attempts[at].may_be_left(home.systems[at]) }
+  claim @rounds == old @rounds + measure_all.calls.size
+  claim every number, call in measure_all.calls {
+    call.result is some(round) and @has_round(old @rounds + number, round)
+  }
+
+  // Each round has the settings that were last chosen.
+  claim before measure_all(_, settings, _) {
+    last Run.next_settings returned some(chosen) and chosen == settings
+  }
+
+  // The systems are only told that the rounds ran out if they did.
+  claim before Run.next_settings(_, _, stop) {
+    stop is none
+      or stop == :interrupted
+      or (stop == :out_of_rounds and 1 + measure_all.calls.size >= max_rounds)
+  }
+
+  claim 1 + measure_all.calls.size <= most_rounds(home, max_rounds)
+
+  earlier_rounds = @rounds - 1
   loop {
-    invariant measure_all.calls.size == run.rounds
+    invariant @rounds == old @rounds + measure_all.calls.size
     invariant every number, call in measure_all.calls {
-      call.result is some(round) and run.has_round(number, round)
+      call.result is some(round) and @has_round(old @rounds + number, round)
     }
 
-    invariant run.rounds <= max(max_rounds, 1) + run.returns()
-    invariant run.is_within_returns(home)
+    invariant @rounds - earlier_rounds <= max(max_rounds, 1) + @returns()
+    invariant @is_within_returns(home)
 
-    on_round(run)
-    settings = run.next_settings(home, reason_to_stop(run.rounds, max_rounds)) else return run
-    proof returns_are_limited(home.systems, run.attempts)
-    run.record(measure_all(home, settings, pace))
+    on_round(self)
+    settings =
+      @next_settings(home, reason_to_stop(@rounds - earlier_rounds, max_rounds)) else return
+    proof returns_are_limited(home.systems, @attempts)
+    @record(measure_all(home, settings, pace))
   }
+}
+
+pub spec fn most_rounds(home: House, max_rounds: Int) -> Int {
+  max(max_rounds, 1) + home.systems.sum(system => most_returns(system))
 }
 
 spec fn Run.has_round(self, number: Int, round: [Measurement]) -> Bool {

@@ -119,6 +119,56 @@ test "a mode starts where the last one ended, and leaves its stuck motors alone"
   }
 }
 
+// Returns the cottage's run before and after a night mode, and the night's own.
+fn run_around_night(faults: [(Str, FaultKind)], max_rounds: Int) -> (Run, Run, Run) {
+  home = cottage_with_modes(`{"name": "Night", "percent": 60, "targets": {"Utility": 25}}`)
+  pace = Pace.start(1)
+  with Rig = simulated(home, faults, pace) {
+    first = balance(home, max_rounds, pace, _ => {})
+    night = balance(home.in_mode(home.modes[0]), max_rounds, pace, _ => {}, first)
+    var resumed = copy first
+    resumed.resume(home, max_rounds, pace, _ => {}, night)
+    (first, resumed, night)
+  }
+}
+
+test "a run that's resumed goes back to where it left the house" {
+  (first, resumed, _) = run_around_night([], 20)
+  expect resumed.rounds == first.rounds + 1 and resumed.is_balanced(cottage())
+  for at, each in resumed.attempts {
+    expect each.history.latest().reached == first.attempts[at].history.latest().reached
+  }
+}
+
+test "a run whose rounds ran out gets as many again, and loses its reason" {
+  (first, resumed, _) = run_around_night([], 3)
+  expect reasons(first) == [:out_of_rounds, none] and first.rounds == 3
+  expect reasons(resumed) == [none, none] and resumed.is_balanced(cottage())
+
+  (_, resumed_briefly, _) = run_around_night([], 2)
+  expect resumed_briefly.rounds == 2 + 2
+}
+
+test "a motor that stuck in another mode isn't sent back" {
+  home = cottage_with_modes(`{"name": "Night", "percent": 60}`)
+  motor = each(Motor.fan, Motor.valve(1))
+
+  // It slips once Normal has had its one round.
+  with Rig = UnreliableRig(home, [Breakdown { system: 1, motor, from_round: 2, slips_to: [33] }]) {
+    pace = Pace.start(1)
+    var run = balance(home, 1, pace, _ => {})
+    night = balance(home.in_mode(home.modes[0]), 1, pace, _ => {}, run)
+    run.resume(home, 1, pace, _ => {}, night)
+    expect run.rounds == 2
+      and run.attempts[1].history.latest().commanded
+        == if motor == :fan {
+          Settings { speed: 33, steps: [50, 50, 50] }
+        } else {
+          Settings { speed: 50, steps: [50, 33, 50] }
+        }
+  }
+}
+
 type Small = Int where 0 <= it <= 30
 type FewRounds = Int where 1 <= it <= 12
 type DrawnRooms = List<DrawnRoom> where 1 <= it.size <= 4

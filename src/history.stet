@@ -2,7 +2,7 @@
 import ./house { Room, System }
 import ./judging { Level }
 import ./measuring { Measurement }
-import ./settings { Motor }
+import ./settings { Motor, Settings }
 
 pub type History {
   pub readonly rounds: List<Measurement>,            // oldest first
@@ -110,6 +110,24 @@ pub fn History.can_restore(self, round: Measurement) -> Bool {
   }
 
   round.readings is :steady(_)
+}
+
+// Returns the latest round's settings, but with each stuck motor staying where it is `now`.
+pub fn History.way_back(self, now: Settings) -> Settings {
+  spec left = @latest().reached
+  claim result.speed == if @is_fan_stuck() { now.speed } else { left.speed }
+  claim result.steps.size == left.steps.size
+  claim every at, step in result.steps {
+    step == if @is_stuck(at) { now.steps[at] } else { left.steps[at] }
+  }
+
+  var settings = @latest().reached
+  if @is_fan_stuck() { settings.speed = now.speed }
+  for at in 0..settings.steps.size {
+    if @is_stuck(at) { settings.steps[at] = now.steps[at] }
+  }
+
+  settings
 }
 
 // Returns the best round that can be gone back to. A tie goes to the later one, to save a move.
