@@ -93,23 +93,29 @@ pub fn History.reversals(self, system: System, room: Room) -> Int {
 // One reversal is just an overshoot.
 pub fn History.has_swung(self, system: System, room: Room) -> Bool { @reversals(system, room) >= 2 }
 
+// Whether some settings have every stuck motor where the latest round found it.
+pub fn History.can_reach(self, settings: Settings) -> Bool {
+  require settings.steps.size == @latest().reached.steps.size
+  spec now = @latest().reached
+  claim result
+    == ((settings.speed == now.speed or not @is_fan_stuck()) and every at in 0..now.steps.size {
+      if settings.steps[at] != now.steps[at] { not @is_stuck(at) }
+    })
+
+  if settings.speed != @latest().reached.speed and @is_fan_stuck() { return false }
+  for at, step in @latest().reached.steps {
+    if settings.steps[at] != step and @is_stuck(at) { return false }
+  }
+
+  true
+}
+
 // A round can be gone back to if it has readings, and had every stuck motor where it is now.
 pub fn History.can_restore(self, round: Measurement) -> Bool {
   require round.reached.steps.size == @latest().reached.steps.size
-  spec now = @latest().reached
-  claim result
-    == (round.readings is :steady(_)
-      and (round.reached.speed == now.speed or not @is_fan_stuck())
-      and every at in 0..now.steps.size {
-        if round.reached.steps[at] != now.steps[at] { not @is_stuck(at) }
-      })
+  claim result == (round.readings is :steady(_) and @can_reach(round.reached))
 
-  if round.reached.speed != @latest().reached.speed and @is_fan_stuck() { return false }
-  for at, step in @latest().reached.steps {
-    if round.reached.steps[at] != step and @is_stuck(at) { return false }
-  }
-
-  round.readings is :steady(_)
+  round.readings is :steady(_) and @can_reach(round.reached)
 }
 
 // Returns the latest round's settings, but with each stuck motor staying where it is `now`.
