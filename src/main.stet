@@ -14,6 +14,7 @@ import ./pace { Pace, Speedup }
 import ./rig { Rig }
 import ./sheet
 import ./simulator { Fault, FaultKind, Simulator }
+import ./visits
 
 // Every sample is taken by the one function that first waits for things to settle.
 claim never uses Rig.sample_flow except [measuring.settle_and_read]
@@ -23,7 +24,9 @@ claim never uses Rig.move_valve except [measuring.command_motors]
 claim never uses Rig.set_fan except [measuring.command_motors]
 claim never uses measuring.command_motors except [measuring.measure]
 claim never uses measuring.measure except [balancing.measure_all]
-claim never uses balancing.measure_all except [balancing.balance]
+claim never uses balancing.measure_all except [balancing.balance, balancing.Run.resume]
+claim never uses balancing.balance except [visits.balance]
+claim never uses balancing.Run.resume except [visits.balance]
 
 // Only the sheet, or the help, goes to standard output.
 claim never uses Stdout except [balance_and_print, cli.read, cli.report]
@@ -33,7 +36,7 @@ type Rounds = Int where it >= 1
 // Balances a house's ventilation, on simulated valves.
 data Options {
   plan: cli.FileOrDash,    // the target flows and duct trees, in JSON
-  rounds: Rounds = 20,     // try no new settings after N rounds
+  rounds: Rounds = 20,     // try no new settings after N rounds of a mode
   speedup: Speedup = 100,  // run the house N times as fast as real time
   seed: Int = 1,           // choose how the house differs from its plan
   stuck: List<Text>,       // simulate a valve that never moves
@@ -72,29 +75,29 @@ fn report_error(exit_code: u8, message: Str) -> u8 {
 }
 
 fn balance_and_print(home: House, faults: [Fault], options: Options) -> u8 {
-  // The sheet and the exit code are both those of the one run, which is given the user's limit.
-  claim balancing.balance.calls.size == 1
-  claim before balancing.balance(_, max_rounds, _, _) { max_rounds == options.rounds }
-  claim result == 3 or any balancing.balance(balanced, _, _, _) returned run {
+  // The sheet and the exit code are both those of the one visit, which is given the user's limit.
+  claim visits.balance.calls.size == 1
+  claim before visits.balance(_, max_rounds, _, _) { max_rounds == options.rounds }
+  claim result == 3 or any visits.balance(balanced, _, _, _) returned visit {
     identical(balanced, home)
-      and io.printed() == sheet.format(home, run).bytes
-      and result == if run.is_balanced(home) { 0 } else { 1 }
+      and io.printed() == sheet.format(home, visit).bytes
+      and result == if visit.is_balanced(home) { 0 } else { 1 }
   }
 
   claim (result == 3) == (io.write_stdout failed _)
 
   pace = Pace.start(options.speedup)
-  run = with Rig = Simulator(home, faults, options.seed, pace) {
-    balancing.balance(home, options.rounds, pace, so_far => {
-      Log.line("{system.unquoted_line(sheet.progress(home, so_far))}")
+  visit = with Rig = Simulator(home, faults, options.seed, pace) {
+    visits.balance(home, options.rounds, pace, round => {
+      Log.line("{system.unquoted_line(sheet.progress(home, round))}")
     })
   }
 
-  tasks.uncanceled(forever, () => io.write_stdout(sheet.format(home, run))) catch e {
+  tasks.uncanceled(forever, () => io.write_stdout(sheet.format(home, visit))) catch e {
     return report_error(3, "the sheet is incomplete: {e}")
   }
 
-  if run.is_balanced(home) { 0 } else { 1 }
+  if visit.is_balanced(home) { 0 } else { 1 }
 }
 
 fn main() -> u8 {
@@ -109,7 +112,7 @@ fn main() -> u8 {
   faults = options.faults(home) catch e { return report_error(2, "{e}") }
 
   // The first signal abandons the run, which then takes the time that it needs to go back to the
-  // best settings.
+  // best settings, and to Normal.
   (exit_code, received) = sockets.until_signal([:int, :term, :hup], forever, () => {
     balance_and_print(home, faults, options)
   })

@@ -215,3 +215,239 @@ test "a signal ends the run at the best settings, with a sheet" with scenarios {
       and extract.contains("Abandoned, because the run was interrupted.")
   })
 }
+
+// Two rooms whose valves can't move.
+const supply_json: Str = `
+  {"name": "Supply",
+    "fan": {"max_pressure": 2000, "max_flow": 500,
+      "min_speed": 5, "max_speed": 16, "start_speed": 12},
+    "ducts": [
+    {"length": 9, "diameter": 75, "room": {"name": "Bedroom", "target": 22.5, "min_step": 50}},
+    {"length": 8, "diameter": 75, "room": {"name": "Store", "target": 23.8, "min_step": 50}}]}
+  `
+
+// One room, whose valve has two steps.
+fn extract_json(speeds: (Int, Int, Int), target: Flow, start_step: Int) -> Text {
+  (slowest, fastest, start) = speeds
+  """
+    \{"name": "Extract",
+      "fan": \{"max_pressure": 2000, "max_flow": 500,
+        "min_speed": {slowest}, "max_speed": {fastest}, "start_speed": {start}},
+      "ducts": [\{"length": 2, "diameter": 75, "room": \{"name": "Kitchen", "target": {target},
+        "min_step": 1, "max_step": 2, "start_step": {start_step}}}]}
+    """
+}
+
+fn run_flat(systems: Str, modes: Str, options: Str = "") -> CommandResult {
+  plan = `{"name": "Flat", "modes": [` + modes + `], "systems": [` + systems + "]}"
+  run_command("- --speedup 100000 {options}", input: plan)
+}
+
+test "each mode is balanced on its own targets, and the house is put back" with scenarios {
+  with_tool(() => {
+    systems = supply_json
+    modes = `{"name": "Boost", "percent": 133},`
+      + `{"name": "Away", "percent": 50, "targets": {"store": 12}}`
+    ended = run_flat(systems, modes)
+    expect ended.exit_code == 0 and ended.stdout == """
+      Flat: balanced after 6 rounds
+
+      Mode Normal: balanced
+
+      Supply: fan at 12%, tolerance ±5%
+      Room     Target m³/h  Flow m³/h  Error  Valve  Result  Notes
+      Bedroom         22.5       22.5   0.0%  50/50  ok
+      Store           23.8       23.8   0.0%  50/50  ok
+
+      Mode Boost: balanced
+
+      Supply: fan at 16%, tolerance ±5%
+      Room     Target m³/h  Flow m³/h  Error  Valve  Result  Notes
+      Bedroom         29.9       30.0  +0.4%  50/50  ok
+      Store           31.7       31.8  +0.4%  50/50  ok
+
+      Mode Away: balanced
+
+      Supply: fan at 6%, tolerance ±5%
+      Room     Target m³/h  Flow m³/h  Error  Valve  Result  Notes
+      Bedroom         11.3       11.3   0.0%  50/50  ok
+      Store           12.0       11.9  -0.9%  50/50  ok
+
+      """
+
+    expect ended.stderr == """
+      round 1 (Normal): Supply 2/2 within tolerance
+      round 2 (Boost): Supply 0/2 within tolerance
+      round 3 (Boost): Supply 2/2 within tolerance
+      round 4 (Away): Supply 0/2 within tolerance
+      round 5 (Away): Supply 2/2 within tolerance
+      round 6 (Normal): Supply 2/2 within tolerance
+
+      """
+  })
+}
+
+test "each mode has its own rounds" with scenarios {
+  with_tool(() => {
+    systems = supply_json
+    modes = `{"name": "Boost", "percent": 160}`
+    ended = run_flat(systems, modes, "--rounds 2")
+    expect ended.exit_code == 1 and ended.stdout == """
+      Flat: NOT BALANCED after 4 rounds
+
+      Mode Normal: balanced
+
+      Supply: fan at 12%, tolerance ±5%
+      Room     Target m³/h  Flow m³/h  Error  Valve  Result  Notes
+      Bedroom         22.5       22.6  +0.5%  50/50  ok
+      Store           23.8       23.8   0.0%  50/50  ok
+
+      Mode Boost: NOT BALANCED
+
+      Supply: fan at 16%, tolerance ±5%
+      Room     Target m³/h  Flow m³/h   Error  Valve  Result  Notes
+      Bedroom         36.0       30.0  -16.7%  50/50  LOW     fully open
+      Store           38.1       31.8  -16.6%  50/50  LOW     fully open
+      Abandoned, because the rounds ran out.
+
+      """
+  })
+}
+
+test "a valve that's found stuck in one mode is named in all" with scenarios {
+  with_tool(() => {
+    systems = extract_json(speeds: (10, 10, 10), target: 19.5, start_step: 1)
+    modes = `{"name": "Boost", "targets": {"Kitchen": 29}}`
+    ended = run_flat(systems, modes, "--rounds 2 --stuck Kitchen")
+    expect ended.exit_code == 1 and ended.stdout == """
+      Flat: NOT BALANCED after 4 rounds
+
+      Mode Normal: balanced
+
+      Extract: fan at 10%, tolerance ±5%
+      Room     Target m³/h  Flow m³/h  Error  Valve  Result  Notes
+      Kitchen         19.5       19.5   0.0%    1/2  ok      valve stuck
+
+      Mode Boost: NOT BALANCED
+
+      Extract: fan at 10%, tolerance ±5%
+      Room     Target m³/h  Flow m³/h   Error  Valve  Result  Notes
+      Kitchen         29.0       19.5  -32.8%    1/2  LOW     valve stuck
+      Abandoned, because the rounds ran out.
+
+      """
+  })
+}
+
+test "Normal is corrected again if a valve can't go back" with scenarios {
+  with_tool(() => {
+    systems = extract_json(speeds: (8, 12, 12), target: 23.3, start_step: 1)
+    modes = `{"name": "Boost", "targets": {"Kitchen": 34.7}}`
+    ended = run_flat(systems, modes, "--jams Kitchen")
+    expect ended.exit_code == 0 and ended.stdout == """
+      Flat: balanced after 5 rounds
+
+      Mode Normal: balanced
+
+      Extract: fan at 8%, tolerance ±5%
+      Room     Target m³/h  Flow m³/h  Error  Valve  Result  Notes
+      Kitchen         23.3       23.1  -0.9%    2/2  ok      valve stuck
+
+      Mode Boost: balanced
+
+      Extract: fan at 12%, tolerance ±5%
+      Room     Target m³/h  Flow m³/h  Error  Valve  Result  Notes
+      Kitchen         34.7       34.7   0.0%    2/2  ok      valve stuck
+
+      """
+  })
+}
+
+test "a mode isn't balanced if a valve has since jammed somewhere else" with scenarios {
+  with_tool(() => {
+    systems = extract_json(speeds: (8, 12, 8), target: 23.3, start_step: 2)
+    modes = `{"name": "Boost", "targets": {"Kitchen": 34.7}},`
+      + `{"name": "Night", "targets": {"Kitchen": 15.6}}`
+    ended = run_flat(systems, modes, "--jams Kitchen")
+    expect ended.exit_code == 1 and ended.stdout == """
+      Flat: NOT BALANCED after 7 rounds
+
+      Mode Normal: balanced
+
+      Extract: fan at 12%, tolerance ±5%
+      Room     Target m³/h  Flow m³/h  Error  Valve  Result  Notes
+      Kitchen         23.3       23.4  +0.5%    1/2  ok      valve stuck
+
+      Mode Boost: NOT BALANCED
+
+      Extract: fan at 12%, tolerance ±5%
+      Room     Target m³/h  Flow m³/h  Error  Valve  Result  Notes
+      Kitchen         34.7       34.7   0.0%    2/2  ok      valve stuck
+      These settings can no longer be reached.
+
+      Mode Night: balanced
+
+      Extract: fan at 8%, tolerance ±5%
+      Room     Target m³/h  Flow m³/h  Error  Valve  Result  Notes
+      Kitchen         15.6       15.6   0.0%    1/2  ok      valve stuck
+
+      """
+  })
+}
+
+test "the other modes are tried after Normal fails" with scenarios {
+  with_tool(() => {
+    systems = "{supply_json}, {extract_json(speeds: (8, 12, 10), target: 19.5, start_step: 1)}"
+    modes = `{"name": "Boost", "percent": 133}`
+    ended = run_flat(systems, modes, "--gusty Kitchen")
+    expect ended.exit_code == 1 and ended.stdout == """
+      Flat: NOT BALANCED after 4 rounds
+
+      Mode Normal: NOT BALANCED
+
+      Supply: fan at 12%, tolerance ±5%
+      Room     Target m³/h  Flow m³/h  Error  Valve  Result  Notes
+      Bedroom         22.5       22.6  +0.5%  50/50  ok
+      Store           23.8       23.8   0.0%  50/50  ok
+
+      Extract: fan at 10%, tolerance ±5%
+      Room     Target m³/h  Flow m³/h  Error  Valve  Result      Notes
+      Kitchen         19.5          -      -    1/2  NO READING  didn't settle
+      Abandoned, because the readings didn't settle.
+      There are no measured settings to go back to.
+
+      Mode Boost: NOT BALANCED
+
+      Supply: fan at 16%, tolerance ±5%
+      Room     Target m³/h  Flow m³/h  Error  Valve  Result  Notes
+      Bedroom         29.9       30.0  +0.4%  50/50  ok
+      Store           31.7       31.8  +0.4%  50/50  ok
+
+      Extract: fan at 10%, tolerance ±5%
+      Room     Target m³/h  Flow m³/h  Error  Valve  Result      Notes
+      Kitchen         25.9          -      -    1/2  NO READING  didn't settle
+      Abandoned, because the readings didn't settle.
+
+      """
+  })
+}
+
+test "a bad mode exits with 2, and names the room" with scenarios {
+  (mode, room) = each(
+    (`{"name": "Boost", "targets": {"Attic": 40}}`, "Attic"),
+    (`{"name": "Away", "percent": 4}`, "Bedroom"),
+    (`{"name": "Away", "targets": {"Store": 0.9}}`, "Store"),
+    (`{"name": "Away", "targets": {"Store": 9, "Store": 9}}`, "Store"),
+  )
+  with_tool(() => {
+    refused = run_flat(supply_json, mode)
+    expect refused.exit_code == 2 and refused.stdout == "" and refused.stderr.contains(room)
+  })
+}
+
+test "an empty list of modes changes nothing" with scenarios {
+  with_tool(() => {
+    plan = cottage_json.replace(`"systems":`, `"modes": [], "systems":`)
+    expect run_command("-", input: plan) == run_command("cottage.json")
+  })
+}

@@ -1,18 +1,20 @@
-// What the installer reads: a line after each round, and a room-by-room sheet of the last one.
+// What the installer reads: a line after each round, and a room-by-room sheet of each mode's last
+// one.
 import unicode
 import ./attempt { Attempt, Reason }
-import ./balancing { Run }
 import ./history { History }
-import ./house { House, Room, System }
+import ./house { House, Room, System, normal_name }
 import ./judging { Level }
 import ./plan { Flow, Target }
+import ./visits { Progress, Visit }
 
 type Percent = Decimal(1)
 
 const alignments: List<unicode.Align> = [:left, :right, :right, :right, :right]
 
-pub fn progress(home: House, run: Run) -> Text {
-  parts = home.systems.map(system => match run.attempts[system.index].history.latest().readings {
+pub fn progress(home: House, round: Progress) -> Text {
+  attempts = round.run.attempts
+  parts = round.home.systems.map(system => match attempts[system.index].history.latest().readings {
     :steady(flows) => {
       within = flows.size - judging.rooms_off_target(system, flows).size
       "{system.name} {within}/{flows.size} within tolerance"
@@ -20,29 +22,96 @@ pub fn progress(home: House, run: Run) -> Text {
     :unsteady(_) => "{system.name} didn't settle"
   })
 
-  "round {run.rounds}: {parts.join(", ")}"
+  mode = if home.modes.is_empty() { "" } else { " ({round.mode})" }
+  "round {round.number}{mode}: {parts.join(", ")}"
 }
 
-pub fn format(home: House, run: Run) -> Text {
-  // It opens with the verdict on the last round, and then has each system's own section.
-  claim if run.is_balanced(home) {
+pub fn format(home: House, visit: Visit) -> Text {
+  // It opens with the verdict on all the modes, and then has each mode's own part.
+  claim if visit.is_balanced(home) {
     result.starts_with("{home.name}: balanced after ")
   } else {
     result.starts_with("{home.name}: NOT BALANCED after ")
   }
 
   claim result.bytes.ends_with(
-    range_list(0, home.systems.size)
-      .flat_map(at => ['\n'] + section(home.systems[at], run.attempts[at]).bytes)
+    normal_part(home, visit).bytes
+      + range_list(0, home.modes.size).flat_map(mode => mode_part(home, visit, mode).bytes)
   )
 
-  verdict = if run.is_balanced(home) { "balanced" } else { "NOT BALANCED" }
-  var sheet = "{home.name}: {verdict} after {run.rounds.with_noun("round", "rounds")}\n"
-  for at, system in home.systems { sheet.add("\n{section(system, run.attempts[at])}") }
+  rounds = visit.rounds().with_noun("round", "rounds")
+  var sheet = "{home.name}: {verdict(visit.is_balanced(home))} after {rounds}\n"
+  sheet.add(normal_part(home, visit))
+  for mode in 0..home.modes.size { sheet.add(mode_part(home, visit, mode)) }
   sheet
 }
 
-fn section(system: System, attempt: Attempt) -> Text {
+fn verdict(is_balanced: Bool) -> Str {
+  if is_balanced { "balanced" } else { "NOT BALANCED" }
+}
+
+fn normal_part(home: House, visit: Visit) -> Text {
+  claim if not home.modes.is_empty() {
+    if visit.normal.is_balanced(home) {
+      result.starts_with("\nMode Normal: balanced\n")
+    } else {
+      result.starts_with("\nMode Normal: NOT BALANCED\n")
+    }
+  }
+
+  claim result.bytes.ends_with(range_list(0, home.systems.size).flat_map(at => {
+    ['\n'] + section(home.systems[at], visit.normal.attempts[at], :normal).bytes
+  }))
+
+  var text = ""
+  if not home.modes.is_empty() {
+    text.add("\nMode {normal_name}: {verdict(visit.normal.is_balanced(home))}\n")
+  }
+
+  for at, system in home.systems {
+    text.add("\n{section(system, visit.normal.attempts[at], :normal)}")
+  }
+
+  text
+}
+
+fn mode_part(home: House, visit: Visit, mode: Size) -> Text {
+  claim if mode >= visit.others.size {
+    result == "\nMode {home.modes[mode].name}: not tried\n"
+  } else if visit.is_mode_balanced(home, mode) {
+    result.starts_with("\nMode {home.modes[mode].name}: balanced\n")
+  } else {
+    result.starts_with("\nMode {home.modes[mode].name}: NOT BALANCED\n")
+  }
+
+  // Each system is shown with this mode's targets and rounds.
+  claim if mode < visit.others.size {
+    result.bytes.ends_with(range_list(0, home.systems.size).flat_map(at => {
+      system = home.in_mode(home.modes[mode]).systems[at]
+      ['\n'] + section(system, visit.others[mode].attempts[at], standing_of(visit, mode, at)).bytes
+    }))
+  }
+
+  name = home.modes[mode].name
+  run = visit.others.get(mode) else return "\nMode {name}: not tried\n"
+  var text = "\nMode {name}: {verdict(visit.is_mode_balanced(home, mode))}\n"
+  for at, system in home.in_mode(home.modes[mode]).systems {
+    text.add("\n{section(system, run.attempts[at], standing_of(visit, mode, at))}")
+  }
+
+  text
+}
+
+// The house is left at Normal's settings. Another mode's can be gone back to, or can't.
+type Standing = normal | within_reach | out_of_reach
+
+fn standing_of(visit: Visit, mode: Int, system: Int) -> Standing {
+  claim result == if visit.can_reach(mode, system) { :within_reach } else { :out_of_reach }
+
+  if visit.can_reach(mode, system) { :within_reach } else { :out_of_reach }
+}
+
+fn section(system: System, attempt: Attempt, standing: Standing) -> Text {
   claim result.starts_with(
     heading(system, attempt.history)
       + unicode.format_table(rows(system, attempt.history), alignments)
@@ -52,8 +121,16 @@ fn section(system: System, attempt: Attempt) -> Text {
   claim if attempt.abandoned is some(reason)
       and not judging.every_room_is_within(system, attempt.history.latest()) {
     result.ends_with(
-      "Abandoned, because {explain(reason)}.\n{where_left(system, attempt.history)}\n"
+      "Abandoned, because {explain(reason)}.\n" + match standing {
+        :normal => "{where_left(system, attempt.history)}\n"
+        :within_reach => ""
+        :out_of_reach => "These settings can no longer be reached.\n"
+      }
     )
+  }
+
+  claim if standing == :out_of_reach {
+    result.ends_with("These settings can no longer be reached.\n")
   }
 
   var text = heading(system, attempt.history)
@@ -61,9 +138,10 @@ fn section(system: System, attempt: Attempt) -> Text {
   if attempt.abandoned is some(reason)
       and not judging.is_on_target(system, attempt.history.latest()) {
     text.add("Abandoned, because {explain(reason)}.\n")
-    text.add("{where_left(system, attempt.history)}\n")
+    if standing == :normal { text.add("{where_left(system, attempt.history)}\n") }
   }
 
+  if standing == :out_of_reach { text.add("These settings can no longer be reached.\n") }
   text
 }
 

@@ -1,10 +1,10 @@
-import ./balancing
 import ./measuring
 import ./pace { Pace }
 import ./plan { Step, Tolerance }
 import ./rig { Rig }
 import ./samples { bathroom_round, cottage }
 import ./unreliable { Breakdown, UnreliableRig, true_flows }
+import ./visits
 
 test percent_off {
   1050.0, 1000 => "+5.0%"
@@ -42,7 +42,8 @@ test bathroom_row {
 test "a stuck fan is named, at the speed that it really has" {
   var round = bathroom_round(30, 30, 50)
   round.reached.speed = 45
-  expect section(cottage().systems[1], Attempt(round)).starts_with("Extract: fan stuck at 45%,")
+  expect section(cottage().systems[1], Attempt(round), :normal)
+    .starts_with("Extract: fan stuck at 45%,")
 }
 
 test "the sheet only says that a system is at its best settings if it is" {
@@ -83,8 +84,8 @@ test "the whole sheet of a house whose motors broke down" {
     Breakdown { system: 1, motor: :valve(0), from_round: 2, slips_to: [10, 25] },
   ]
   with Rig = UnreliableRig(cottage(), breakdowns) {
-    run = balancing.balance(cottage(), 3, Pace.start(1), _ => {})
-    expect format(cottage(), run) == broken_down_sheet
+    visit = visits.balance(cottage(), 3, Pace.start(1), _ => {})
+    expect format(cottage(), visit) == broken_down_sheet
 
     extract = cottage().systems[1]
     left = measuring.positions(extract)

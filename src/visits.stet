@@ -24,7 +24,7 @@ pub fn Visit.can_reach(self, mode: Int, system: Int) -> Bool {
 
 pub fn Visit.is_mode_balanced(self, home: House, mode: Int) -> Bool {
   claim result
-    == (mode < @others.size and every at, system in home.systems {
+    == (mode < @others.size and every at in 0..home.systems.size {
       past = @others[mode].attempts[at].history
       judging.every_room_is_within(home.in_mode(home.modes[mode]).systems[at], past.latest())
         and @normal.attempts[at].history.can_reach(past.latest().reached)

@@ -1,5 +1,4 @@
 import ./attempt { Reason }
-import ./measuring
 import ./rig { Rig }
 import ./samples { cottage, cottage_with_modes, simulated }
 import ./settings { Motor }
