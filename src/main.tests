@@ -4,8 +4,11 @@ import server/scenarios { CommandResult, becomes_true, run_command, start_comman
 import ./plan { Flow }
 import ./samples { cottage_json }
 
+const modes_json: Str = embed "../examples/cottage-modes.json"
+
 fn with_tool(scene: fn()) {
-  scenarios.run(main, autostart: false, files: [("cottage.json", cottage_json)], scene)
+  files = [("cottage.json", cottage_json), ("cottage-modes.json", modes_json)]
+  scenarios.run(main, autostart: false, files: files.map(x => (x.0, x.1.bytes)), scene)
 }
 
 const balanced_sheet = """
@@ -449,5 +452,55 @@ test "an empty list of modes changes nothing" with scenarios {
   with_tool(() => {
     plan = cottage_json.replace(`"systems":`, `"modes": [], "systems":`)
     expect run_command("-", input: plan) == run_command("cottage.json")
+  })
+}
+
+fn verdicts(printed: Str) -> List<Str> {
+  printed.lines().filter(line => line.starts_with("Mode ") or line.starts_with("Alder"))
+}
+
+test "the example with boost and night modes is balanced" with scenarios {
+  with_tool(() => {
+    balanced = run_command("cottage-modes.json")
+    expect balanced.exit_code == 0
+      and verdicts(balanced.stdout) == [
+        "Alder Cottage: balanced after 10 rounds",
+        "Mode Normal: balanced",
+        "Mode Boost: balanced",
+        "Mode Night: balanced",
+      ]
+  })
+}
+
+fn sheet_if_interrupted_after(round: Str) -> Text {
+  process = start_command("cottage-modes.json --speedup 1")
+  expect becomes_true(20m, () => process.stderr().contains(round))
+  process.signal(:int)
+  expect process.wait_for_exit(10m) == 130
+  process.stdout()
+}
+
+test "Ctrl-C in Normal leaves the other modes untried" with scenarios {
+  with_tool(() => {
+    printed = sheet_if_interrupted_after("round 1 (Normal)")
+    expect printed.starts_with("Alder Cottage: NOT BALANCED after 2 rounds\n")
+    expect printed.ends_with("ok\n\nMode Boost: not tried\n\nMode Night: not tried\n")
+  })
+}
+
+test "Ctrl-C in another mode still puts Normal's settings back" with scenarios {
+  with_tool(() => {
+    printed = sheet_if_interrupted_after("round 4 (Normal)")
+    expect verdicts(printed) == [
+      "Alder Cottage: NOT BALANCED after 6 rounds",
+      "Mode Normal: balanced",
+      "Mode Boost: NOT BALANCED",
+      "Mode Night: not tried",
+    ]
+
+    expect printed.contains("Mode Normal: balanced\n\nSupply: fan at 58%")
+    expect printed.ends_with(
+      "Abandoned, because the run was interrupted.\n\nMode Night: not tried\n"
+    )
   })
 }
