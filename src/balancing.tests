@@ -2,10 +2,11 @@ import json
 import sim
 import ./plan { Flow, Speed }
 import ./rig { Rig }
-import ./samples { cottage, cottage_with, cottage_with_modes, simulated }
+import ./samples { cottage, cottage_json, cottage_with, cottage_with_modes, simulated }
 import ./settings { Motor }
 import ./simulator { FaultKind }
 import ./unreliable { Breakdown, Position, UnreliableRig, true_flows }
+import ./visits
 
 fn run_on(
   home: House,
@@ -205,15 +206,15 @@ fn drawn_system(name: Str, rooms: [DrawnRoom], start_speed: Speed) -> plan.Syste
 // NOTES.md.
 data Misses { points: Int = 0, rooms: Int = 0, error: F64 = 0.0 }
 
-fn misses(targets: [Flow], flows: [Flow]) -> Misses {
+fn misses(targets: [Flow], flows: [Flow], tolerance: Int = 10) -> Misses {
   var found = Misses {}
   for at, flow in flows {
-    is_low = flow * 100 < targets[at] * 90
+    is_low = flow * 100 < targets[at] * (100 - tolerance)
     for tenths in 1..=10 {
       if is_low and flow * 10 < targets[at] * tenths { found.points += 1 }
     }
 
-    if is_low or flow * 100 > targets[at] * 110 { found.rooms += 1 }
+    if is_low or flow * 100 > targets[at] * (100 + tolerance) { found.rooms += 1 }
     found.error += (F64(flow) / F64(targets[at]) - 1.0).abs()
   }
 
@@ -228,21 +229,27 @@ fn Misses.is_no_worse_than(self, other: Misses) -> Bool {
 }
 
 // Whether the last round's settings did as well, in some round, as any others that the stuck motors
-// still allow.
-fn ends_at_best(targets: [Flow], rounds: [Measurement]) -> Bool {
+// still allow. A motor may also have stuck in the rounds of `other_modes`.
+fn ends_at_best(
+  targets: [Flow],
+  rounds: [Measurement],
+  other_modes: [Measurement] = [],
+  tolerance: Int = 10,
+) -> Bool {
+  all_rounds = rounds + other_modes
   left = rounds[rounds.size - 1].reached
   stuck = List.filled_by(targets.size, at => at).filter(at => {
-    rounds.any(round => round.commanded.steps[at] != round.reached.steps[at])
+    all_rounds.any(round => round.commanded.steps[at] != round.reached.steps[at])
   })
 
-  is_fan_free = rounds.all(round => round.commanded.speed == round.reached.speed)
+  is_fan_free = all_rounds.all(round => round.commanded.speed == round.reached.speed)
   var here = List<Misses>(), anywhere = List<Misses>()
   for round in rounds {
     :steady(flows) = round.readings else continue
-    if round.reached == left { here.push(misses(targets, flows)) }
+    if round.reached == left { here.push(misses(targets, flows, tolerance)) }
     if (is_fan_free or round.reached.speed == left.speed)
         and stuck.all(at => round.reached.steps[at] == left.steps[at]) {
-      anywhere.push(misses(targets, flows))
+      anywhere.push(misses(targets, flows, tolerance))
     }
   }
 
@@ -340,5 +347,104 @@ test "the run ends whatever the motors do, and at its best unless one keeps slip
         expect ends_at_best(targets, past.rounds)
       }
     }
+  }
+}
+
+type Tenths = Int where 5 <= it <= 15
+type DrawnModes = List<Tenths> where 1 <= it.size <= 2
+type ShortRun = Int where 1 <= it <= 4
+
+// The unreliable rig's valves overreact, so with less than this few modes would be balanced.
+const wide_tolerance = 60
+
+data Reported { mode: Text, was_canceled: Bool, measured: List<Measurement> }
+
+// Whether some settings have a motor that stuck in some round away from where it's `left`.
+fn is_ruled_out(settings: Settings, left: Settings, rounds: [Measurement]) -> Bool {
+  rounds.any(round => {
+    (round.reached.speed != round.commanded.speed and settings.speed != left.speed)
+      or List.filled_by(left.steps.size, at => at).any(at => {
+        round.reached.steps[at] != round.commanded.steps[at]
+          and settings.steps[at] != left.steps[at]
+      })
+  })
+}
+
+fn was_balanced(home: House, log: [Reported], mode: Str, tenths: Int) -> Bool {
+  last = log.last_where(round => round.mode == mode) else return false
+  home.systems.all(system => {
+    settings = last.measured[system.index].reached
+    targets = system.rooms.map(room => Flow.units(room.target.units * tenths / 10))
+    rounds = log.map(round => round.measured[system.index])
+    misses(targets, true_flows(system, settings), wide_tolerance).rooms == 0
+      and not is_ruled_out(settings, measuring.positions(system), rounds)
+  })
+}
+
+test "a visit ends in Normal with true verdicts, whatever breaks and whenever it's canceled" (
+  drawn: DrawnBreakdowns,
+  modes: DrawnModes,
+  max_rounds: ShortRun,
+  half_minutes: Small,
+  may_slip: Bool,
+) {
+  set_time_limit(120s)
+  var written = json.decode<plan.House>(cottage_json)
+  written.tolerance_percent = wide_tolerance
+  for at, tenths in modes {
+    written.modes.push(plan.Mode { name: "{at}", percent: 10 * tenths })
+  }
+
+  home = House.parse(json.encode_deep(written))
+
+  // The breakdowns are spread over the modes.
+  breakdowns = drawn.map(each => Breakdown {
+    ..each.placed(may_slip),
+    from_round: each.from_round + each.motor / 4,
+  })
+
+  limit = (modes.size + 2) * (max_rounds + drawn.size + if may_slip { 2 * 3 } else { 1 })
+  with Rig = UnreliableRig(home, breakdowns, limit) {
+    var log = List<Reported>()
+    visit = tasks.limit_waits(half_minutes * 30s + 1s, () => {
+      visits.balance(home, max_rounds, Pace.start(1), round => log.push(Reported {
+        mode: round.mode,
+        was_canceled: tasks.is_canceled(),
+        measured: round.run.attempts.map(each => each.history.latest()),
+      }))
+    })
+
+    expect log[log.size - 1].mode == "Normal" and log.size == visit.rounds()
+    for call in Rig.move_valve.calls {
+      expect call.args.step >= home.room(call.args.room.name).min_step
+    }
+
+    // After a cancel, no mode but Normal is begun.
+    for at in 1..log.size {
+      if log[at - 1].was_canceled and log[at].mode != "Normal" {
+        expect log[at].mode == log[at - 1].mode
+      }
+    }
+
+    for at, system in home.systems {
+      rounds = log.filter(round => round.mode == "Normal").map(round => round.measured[at])
+      others = log.filter(round => round.mode != "Normal").map(round => round.measured[at])
+      left = measuring.positions(system)
+      expect rounds[rounds.size - 1].reached == left
+
+      targets = system.rooms.map(room => Flow(room.target))
+      if not may_slip and misses(targets, true_flows(system, left), wide_tolerance).rooms > 0 {
+        expect ends_at_best(targets, rounds, others, wide_tolerance)
+      }
+    }
+
+    var all_balanced = was_balanced(home, log, "Normal", 10)
+    for at, tenths in modes {
+      is_balanced = was_balanced(home, log, "{at}", tenths)
+      expect visit.is_mode_balanced(home, at) == is_balanced
+      if not is_balanced { all_balanced = false }
+    }
+
+    expect visit.is_balanced(home) == all_balanced
   }
 }

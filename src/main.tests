@@ -7,8 +7,8 @@ import ./samples { cottage_json }
 const modes_json: Str = embed "../examples/cottage-modes.json"
 
 fn with_tool(scene: fn()) {
-  files = [("cottage.json", cottage_json), ("cottage-modes.json", modes_json)]
-  scenarios.run(main, autostart: false, files: files.map(x => (x.0, x.1.bytes)), scene)
+  files = [("cottage.json", cottage_json.bytes), ("cottage-modes.json", modes_json.bytes)]
+  scenarios.run(main, autostart: false, files: files, scene)
 }
 
 const balanced_sheet = """

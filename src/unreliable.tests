@@ -12,12 +12,17 @@ pub type Position = Int where 1 <= it <= 50  // This suits any fan or valve in t
 // of `slips_to` in each round.
 pub data Breakdown { system: Size, motor: Motor, from_round: Int, slips_to: List<Position> = [] }
 
-pub shared type UnreliableRig { plants: List<Plant> }
+pub shared type UnreliableRig { plants: List<Plant>, max_rounds: Int }
 
 type Plant { system: System, breakdowns: List<Breakdown>, settings: Settings, round: Int = 0 }
 
-pub fn UnreliableRig.new(home: House, breakdowns: [Breakdown]) -> UnreliableRig {
+pub fn UnreliableRig.new(
+  home: House,
+  breakdowns: [Breakdown],
+  max_rounds: Int = 50,
+) -> UnreliableRig {
   UnreliableRig {
+    max_rounds,
     plants: home.systems.map(system => Plant {
       system,
       breakdowns: breakdowns.filter(each => each.system == system.index),
@@ -48,7 +53,7 @@ pub UnreliableRig is Rig {
   fn set_fan(edit self, system: System, speed: Speed) {
     edit plant = @plants[system.index]
     plant.round += 1
-    if plant.round > 50 { panic("the run doesn't end") }
+    if plant.round > @max_rounds { panic("the run doesn't end") }
     plant.settings.speed = plant.landing(:fan, plant.settings.speed, speed)
   }
 

@@ -18,15 +18,15 @@ def system(name, ducts, max_pressure=300, max_flow=400):
     return {"name": name, "fan": {"max_pressure": max_pressure, "max_flow": max_flow}, "ducts": ducts}
 
 
-def start(systems, *options):
+def start(systems, *options, **fields):
     with open("plan.json", "w") as plan:
-        json.dump({"name": "Test", "systems": systems}, plan)
+        json.dump({"name": "Test", "systems": systems, **fields}, plan)
     return subprocess.Popen([PROGRAM, "plan.json", *options], encoding="utf-8",
                             stdout=subprocess.PIPE, stderr=subprocess.PIPE)
 
 
-def run(systems, speedup=1_000_000):
-    process = start(systems, "--speedup", str(speedup))
+def run(systems, speedup=1_000_000, **fields):
+    process = start(systems, "--speedup", str(speedup), **fields)
     sheet, errors = process.communicate()
     return process.returncode, sheet, errors
 
@@ -41,6 +41,20 @@ def large_building(floors, rooms):
 def test_large_building():
     code, sheet, errors = run(large_building(40, 50))
     assert code == 0 and sheet.count("  ok") == 2000, errors
+
+
+def test_large_building_with_modes():
+    systems = large_building(40, 50)
+    rooms = [duct["room"] for floor in systems[0]["ducts"] for duct in floor["branches"]]
+    night = {room["name"].upper(): room["target"] - 8 for room in rooms}
+    code, sheet, errors = run(systems, modes=[{"name": "Night", "targets": night}])
+    assert code == 0 and sheet.count("  ok") == 2 * 2000, errors
+
+
+def test_many_modes():
+    modes = [{"name": f"M{n}", "percent": 60 + n * 37 % 50} for n in range(500)]
+    code, sheet, errors = run([system("Supply", [room("A", 60), room("B", 50)])], modes=modes)
+    assert code == 0 and sheet.count(": balanced\n") == 501, errors
 
 
 def test_speed_changes_nothing():
@@ -82,6 +96,8 @@ def test_signal():
 
 
 test_large_building()
+test_large_building_with_modes()
+test_many_modes()
 test_speed_changes_nothing()
 test_extreme_numbers()
 test_rooms_that_get_next_to_no_air()
