@@ -5,12 +5,12 @@ import ./house { House, System }
 import ./judging
 import ./measuring { Measurement }
 import ./pace { Pace }
-import ./settings { Settings }
+import ./settings { Motor, Settings }
 
 // An attempt for each system. Every system is measured in every round, even one that's finished, so
 // their latest measurements are always from the same round.
 pub type Run { pub readonly attempts: List<Attempt>, pub readonly rounds: Int }
-  claim every each in @attempts { each.history.rounds.size == @rounds }
+  claim @rounds >= 1 and every each in @attempts { each.history.rounds.size == @rounds }
 
 pub fn Run.is_balanced(self, home: House) -> Bool {
   claim result == every at in 0..home.systems.size {
@@ -37,6 +37,26 @@ pub fn balance(
   claim result.rounds == measure_all.calls.size and result.attempts.size == home.systems.size
   claim every number, call in measure_all.calls {
     call.result is some(round) and result.has_round(number, round)
+  }
+
+  claim result.ends_with_last_round(home)
+
+  // It knows of just the stuck motors that the previous mode did, and those that it found.
+  claim every at: Int, motor: Motor {
+    result.stuck_elsewhere(at, motor)
+      == (previous is some(other) and is_motor(home, at, motor) and other.has_stuck(at, motor))
+  }
+
+  // Each round after the first has the settings that were last chosen.
+  claim before measure_all(_, settings, _) {
+    if measure_all called {
+      last Run.next_settings returned some(chosen) and chosen == settings
+    }
+  }
+
+  // The limit counts from the first round.
+  claim before Run.finish(run, _, limit, _, _) {
+    limit == max_rounds and measure_all.calls.size == 1 and run.is_open()
   }
 
   // Whatever the motors do, the rounds run out.
@@ -69,7 +89,21 @@ pub fn Run.resume(
     call.result is some(round) and @has_round(old @rounds + number, round)
   }
 
+  claim @ends_with_last_round(home)
   claim 1 <= measure_all.calls.size <= most_rounds(home, max_rounds)
+
+  // The earlier rounds still count, and so do the motors that have stuck since.
+  claim @continues(old self)
+  claim every at: Int, motor: Motor {
+    @stuck_elsewhere(at, motor)
+      == ((old self).stuck_elsewhere(at, motor)
+        or (is_motor(home, at, motor) and previous.has_stuck(at, motor)))
+  }
+
+  // The limit counts from the way back, and no system keeps its old reason.
+  claim before Run.finish(run, _, limit, _, _) {
+    limit == max_rounds and measure_all.calls.size == 1 and run.is_open()
+  }
 
   @note_stuck_motors(home, previous)
   way_back = List.filled_by(@attempts.size, at => {
@@ -89,6 +123,13 @@ fn Run.finish(edit self, home: House, max_rounds: Int, pace: Pace, on_round: fn(
   claim every number, call in measure_all.calls {
     call.result is some(round) and @has_round(old @rounds + number, round)
   }
+
+  claim @continues(old self)
+  claim every at, each in @attempts {
+    identical(each.history.stuck_elsewhere, (old @attempts)[at].history.stuck_elsewhere)
+  }
+
+  claim if measure_all called { @ends_with_last_round(home) }
 
   // Each round has the settings that were last chosen.
   claim before measure_all(_, settings, _) {
@@ -111,12 +152,21 @@ fn Run.finish(edit self, home: House, max_rounds: Int, pace: Pace, on_round: fn(
       call.result is some(round) and @has_round(old @rounds + number, round)
     }
 
+    invariant if measure_all called { @ends_with_last_round(home) }
+    invariant @continues(old self)
+    invariant every at, each in @attempts {
+      identical(each.history.stuck_elsewhere, (old @attempts)[at].history.stuck_elsewhere)
+    }
+
     invariant @rounds - earlier_rounds <= max(max_rounds, 1) + @returns()
     invariant @is_within_returns(home)
 
     on_round(self)
-    settings =
-      @next_settings(home, reason_to_stop(@rounds - earlier_rounds, max_rounds)) else return
+    stop = reason_to_stop(@rounds - earlier_rounds, max_rounds)
+    settings = @next_settings(home, stop) else return
+
+    // A round past the limit is always some system's return, and there are only so many of those.
+    prove @rounds + 1 - earlier_rounds <= max(max_rounds, 1) + @returns() by { cases stop is none }
     proof returns_are_limited(home.systems, @attempts)
     @record(measure_all(home, settings, pace))
   }
@@ -130,6 +180,53 @@ spec fn Run.has_round(self, number: Int, round: [Measurement]) -> Bool {
   0 <= number < @rounds
     and round.size == @attempts.size
     and every at, each in @attempts { each.history.rounds[number] == round[at] }
+}
+
+// Whether this run's latest round is the last that was measured at all, and was of this house.
+pub spec fn Run.ends_with_last_round(self, home: House) -> Bool {
+  last measure_all(measured, _, _) returned round
+    and identical(measured, home)
+    and @has_round(@rounds - 1, round)
+}
+
+// Whether this run's histories begin with all of another's rounds.
+pub spec fn Run.continues(self, earlier: Run) -> Bool {
+  @attempts.size == earlier.attempts.size
+    and @rounds >= earlier.rounds
+    and every at, each in earlier.attempts {
+      every number, round in each.history.rounds { @attempts[at].history.rounds[number] == round }
+    }
+}
+
+// Whether two runs are the same, apart from what they know of other modes.
+pub spec fn Run.has_findings_of(self, other: Run) -> Bool {
+  @rounds == other.rounds
+    and @attempts.size == other.attempts.size
+    and every at, each in @attempts {
+      each.history.rounds == other.attempts[at].history.rounds
+        and each.abandoned == other.attempts[at].abandoned
+        and each.returns == other.attempts[at].returns
+    }
+}
+
+pub spec fn is_motor(home: House, system: Int, motor: Motor) -> Bool {
+  0 <= system < home.systems.size and motor.is_on(home.systems[system])
+}
+
+pub spec fn Run.has_missed(self, system: Int, motor: Motor) -> Bool {
+  0 <= system < @attempts.size and @attempts[system].history.has_missed(motor)
+}
+
+pub spec fn Run.stuck_elsewhere(self, system: Int, motor: Motor) -> Bool {
+  0 <= system < @attempts.size and @attempts[system].history.stuck_elsewhere.has(motor)
+}
+
+pub spec fn Run.has_stuck(self, system: Int, motor: Motor) -> Bool {
+  @has_missed(system, motor) or @stuck_elsewhere(system, motor)
+}
+
+spec fn Run.is_open(self) -> Bool {
+  every each in @attempts { each.abandoned is none and each.returns == 0 }
 }
 
 spec fn Run.returns(self) -> Int { @attempts.sum(each => each.returns) }
@@ -159,12 +256,23 @@ fn Run.record(edit self, round: [Measurement]) {
     @attempts[at].history.rounds == (old @attempts)[at].history.rounds + [round[at]]
   }
 
+  claim every at, each in @attempts {
+    identical(each.history.stuck_elsewhere, (old @attempts)[at].history.stuck_elsewhere)
+  }
+
   for at, measurement in round { @attempts[at].record(measurement) }
 
   @rounds += 1
 }
 
 pub fn Run.note_stuck_motors(edit self, home: House, other: Run) {
+  claim @has_findings_of(old self)
+  claim every at: Int, motor: Motor {
+    @stuck_elsewhere(at, motor)
+      == ((old self).stuck_elsewhere(at, motor)
+        or (is_motor(home, at, motor) and other.has_stuck(at, motor)))
+  }
+
   for at, system in home.systems { @attempts[at].note_stuck_motors(system, other.attempts[at]) }
 }
 
@@ -186,7 +294,7 @@ fn Run.next_settings(edit self, home: House, stop: Reason?) -> List<Settings>? {
 
   claim terminates
   claim @rounds == old @rounds and @attempts.size == old @attempts.size
-  claim every at, each in @attempts { each.history == (old @attempts)[at].history }
+  claim every at, each in @attempts { identical(each.history, (old @attempts)[at].history) }
 
   // Each system's reason is true of that system, and it keeps the first that it's given.
   claim every at, system in home.systems {

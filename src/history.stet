@@ -13,7 +13,7 @@ pub fn History.new(take first: Measurement) -> History { History { rounds: [firs
 
 pub fn History.add(edit self, take measurement: Measurement) {
   claim @rounds == old @rounds + [measurement]
-  claim @stuck_elsewhere == old @stuck_elsewhere
+  claim identical(@stuck_elsewhere, old @stuck_elsewhere)
 
   @rounds.push(measurement)
 }
@@ -24,14 +24,18 @@ pub fn History.latest(self) -> read Measurement {
   @rounds[@rounds.size - 1]
 }
 
-// Whether a motor ended some round away from where it was sent, in this mode or another.
-pub spec fn History.has_stuck(self, motor: Motor) -> Bool {
-  @stuck_elsewhere.has(motor) or any round in @rounds {
+// Whether a motor ended some round of this mode away from where it was sent.
+pub spec fn History.has_missed(self, motor: Motor) -> Bool {
+  any round in @rounds {
     match motor {
       :fan => round.reached.speed != round.commanded.speed
       :valve(at) => round.reached.steps.get(at) != round.commanded.steps.get(at)
     }
   }
+}
+
+pub spec fn History.has_stuck(self, motor: Motor) -> Bool {
+  @has_missed(motor) or @stuck_elsewhere.has(motor)
 }
 
 // A valve that has once failed to arrive isn't relied on again.
@@ -94,13 +98,16 @@ pub fn History.reversals(self, system: System, room: Room) -> Int {
 pub fn History.has_swung(self, system: System, room: Room) -> Bool { @reversals(system, room) >= 2 }
 
 // Whether some settings have every stuck motor where the latest round found it.
+pub spec fn History.allows(self, settings: Settings) -> Bool {
+  now = @rounds[@rounds.size - 1].reached
+  (settings.speed == now.speed or not @has_stuck(:fan)) and every at, step in now.steps {
+    if settings.steps.get(at) != step { not @has_stuck(:valve(at)) }
+  }
+}
+
 pub fn History.can_reach(self, settings: Settings) -> Bool {
   require settings.steps.size == @latest().reached.steps.size
-  spec now = @latest().reached
-  claim result
-    == ((settings.speed == now.speed or not @is_fan_stuck()) and every at in 0..now.steps.size {
-      if settings.steps[at] != now.steps[at] { not @is_stuck(at) }
-    })
+  claim result == @allows(settings)
 
   if settings.speed != @latest().reached.speed and @is_fan_stuck() { return false }
   for at, step in @latest().reached.steps {
@@ -113,7 +120,7 @@ pub fn History.can_reach(self, settings: Settings) -> Bool {
 // A round can be gone back to if it has readings, and had every stuck motor where it is now.
 pub fn History.can_restore(self, round: Measurement) -> Bool {
   require round.reached.steps.size == @latest().reached.steps.size
-  claim result == (round.readings is :steady(_) and @can_reach(round.reached))
+  claim result == (round.readings is :steady(_) and @allows(round.reached))
 
   round.readings is :steady(_) and @can_reach(round.reached)
 }

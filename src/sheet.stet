@@ -34,16 +34,12 @@ pub fn format(home: House, visit: Visit) -> Text {
     result.starts_with("{home.name}: NOT BALANCED after ")
   }
 
-  claim result.bytes.ends_with(
-    normal_part(home, visit).bytes
-      + range_list(0, home.modes.size).flat_map(mode => mode_part(home, visit, mode).bytes)
-  )
+  claim result.ends_with(normal_part(home, visit) + other_parts(home, visit))
 
   rounds = visit.rounds().with_noun("round", "rounds")
-  var sheet = "{home.name}: {verdict(visit.is_balanced(home))} after {rounds}\n"
-  sheet.add(normal_part(home, visit))
-  for mode in 0..home.modes.size { sheet.add(mode_part(home, visit, mode)) }
-  sheet
+  "{home.name}: {verdict(visit.is_balanced(home))} after {rounds}\n"
+    + normal_part(home, visit)
+    + other_parts(home, visit)
 }
 
 fn verdict(is_balanced: Bool) -> Str {
@@ -72,6 +68,15 @@ fn normal_part(home: House, visit: Visit) -> Text {
     text.add("\n{section(system, visit.normal.attempts[at], :normal)}")
   }
 
+  text
+}
+
+fn other_parts(home: House, visit: Visit) -> Text {
+  claim result.bytes
+    == range_list(0, home.modes.size).flat_map(mode => mode_part(home, visit, mode).bytes)
+
+  var text = ""
+  for mode in 0..home.modes.size { text.add(mode_part(home, visit, mode)) }
   text
 }
 

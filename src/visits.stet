@@ -1,9 +1,9 @@
 // The whole visit: Normal, then each other mode in turn, and then back to Normal.
 import tasks
-import ./balancing { Run }
+import ./balancing { Run, is_motor, most_rounds }
 import ./house { House, normal_name }
-import ./judging
 import ./pace { Pace }
+import ./settings { Motor }
 
 pub type Visit {
   pub readonly normal: Run,        // with its rounds from before and after the other modes
@@ -17,18 +17,25 @@ pub data Progress { number: Int, mode: Str, home: read House, run: read Run }
 pub fn Visit.rounds(self) -> Int { @normal.rounds + @others.sum(run => run.rounds) }
 
 // Whether the stuck motors end the visit where another mode's last round had them on this system.
+spec fn Visit.allows(self, mode: Int, system: Int) -> Bool {
+  @others.get(mode) is some(run)
+    and run.attempts.get(system) is some(then)
+    and @normal.attempts.get(system) is some(now)
+    and now.history.allows(then.history.rounds[run.rounds - 1].reached)
+}
+
 pub fn Visit.can_reach(self, mode: Int, system: Int) -> Bool {
+  claim result == @allows(mode, system)
+
   settings = @others[mode].attempts[system].history.latest().reached
   @normal.attempts[system].history.can_reach(settings)
 }
 
 pub fn Visit.is_mode_balanced(self, home: House, mode: Int) -> Bool {
   claim result
-    == (mode < @others.size and every at in 0..home.systems.size {
-      past = @others[mode].attempts[at].history
-      judging.every_room_is_within(home.in_mode(home.modes[mode]).systems[at], past.latest())
-        and @normal.attempts[at].history.can_reach(past.latest().reached)
-    })
+    == (mode < @others.size
+      and @others[mode].is_balanced(home.in_mode(home.modes[mode]))
+      and every at in 0..home.systems.size { @allows(mode, at) })
 
   mode < @others.size
     and @others[mode].is_balanced(home.in_mode(home.modes[mode]))
@@ -49,12 +56,64 @@ pub fn Visit.is_balanced(self, home: House) -> Bool {
 
 // A cancel ends the current mode and skips the rest, but the house still goes back to Normal.
 pub fn balance(home: House, max_rounds: Int, pace: Pace, on_round: fn(Progress)) -> Visit {
+  // However it ends, the last round is Normal's, and each system may be left as it then was.
+  claim result.normal.ends_with_last_round(home)
+  claim every at in 0..home.systems.size {
+    result.normal.attempts[at].may_be_left(home.systems[at])
+  }
+
+  // The modes come in the plan's order, and each is given the same limit.
+  claim before balancing.balance(asked, limit, _, _, _) {
+    begun = balancing.balance.calls.size
+    limit == max_rounds
+      and identical(asked, if begun == 0 { home } else { home.in_mode(home.modes[begun - 1]) })
+  }
+
+  claim before Run.resume(_, _, limit, _, _, _) { limit == max_rounds }
+
+  // Each other mode keeps the rounds and the reasons of its own run.
+  claim balancing.balance.calls.size == 1 + result.others.size
+  claim every mode, run in result.others {
+    balancing.balance.calls[1 + mode].result is some(own) and run.has_findings_of(own)
+  }
+
+  // In every mode, a motor counts as stuck exactly if it missed in some round of any mode.
+  claim every at: Int, motor: Motor {
+    if is_motor(home, at, motor) {
+      has_missed = has_missed_anywhere(result.normal, result.others, at, motor)
+      result.normal.has_stuck(at, motor) == has_missed
+        and every run in result.others { run.has_stuck(at, motor) == has_missed }
+    }
+  }
+
+  // Every round is counted, and they run out.
+  claim balancing.measure_all.calls.size == result.rounds()
+  claim balancing.measure_all.calls.size <= (home.modes.size + 2) * most_rounds(home, max_rounds)
+
   var normal = balancing.balance(home, max_rounds, pace, run => {
     on_round(Progress { number: run.rounds, mode: normal_name, home, run })
   })
 
   var others = List<Run>(), other_rounds = 0
-  for mode in home.modes {
+  for begun, mode in home.modes {
+    invariant others.size == begun and balancing.balance.calls.size == 1 + begun
+    invariant other_rounds == others.sum(run => run.rounds)
+    invariant balancing.measure_all.calls.size == normal.rounds + other_rounds
+    invariant balancing.measure_all.calls.size <= (begun + 1) * most_rounds(home, max_rounds)
+    invariant if begun == 0 { normal.ends_with_last_round(home) }
+    invariant every at, run in others {
+      balancing.balance.calls[1 + at].result is some(own) and identical(run, own)
+    }
+
+    invariant every at: Int, motor: Motor {
+      if is_motor(home, at, motor) {
+        has_missed = has_missed_anywhere(normal, others, at, motor)
+        (others.last() else normal).has_stuck(at, motor) == has_missed and every run in others {
+          if run.has_stuck(at, motor) { has_missed }
+        }
+      }
+    }
+
     if tasks.is_canceled() { break }
     in_mode = home.in_mode(mode)
     finished = balancing.balance(in_mode, max_rounds, pace, run => {
@@ -74,4 +133,8 @@ pub fn balance(home: House, max_rounds: Int, pace: Pace, on_round: fn(Progress))
 
   for edit run in others { run.note_stuck_motors(home, normal) }
   Visit { normal, others }
+}
+
+spec fn has_missed_anywhere(normal: Run, others: [Run], system: Int, motor: Motor) -> Bool {
+  normal.has_missed(system, motor) or any run in others { run.has_missed(system, motor) }
 }

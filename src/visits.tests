@@ -80,3 +80,12 @@ test "a motor that sticks in a later mode is stuck in all, and rules out where i
 
   expect visit.can_reach(0, 0) and not visit.can_reach(0, 1) and visit.can_reach(1, 1)
 }
+
+test "a motor that stuck two modes ago is still left where it is" {
+  slipping = Breakdown { system: 1, motor: :valve(1), from_round: 2, slips_to: [33] }
+  visit = with Rig = UnreliableRig(three_modes(), [slipping]) {
+    balance(three_modes(), 1, Pace.start(1), _ => {})
+  }
+
+  expect visit.normal.attempts[1].history.latest().commanded.steps == [50, 33, 50]
+}
