@@ -134,7 +134,11 @@ pub fn House.parse(source: [u8]) -> House {
 // An error's message has a * in place of a map's key, which here is the room in a mode's `targets`.
 fn naming_the_room(take error: json.Error) -> json.Error {
   if not error.logged_path().contains(".targets.*") { return error }
-  path = unquoted_line(error.path)
+  (mode, some(written)) = error.path.cut_text(".targets.") else return error
+
+  // The path spells the name as the JSON did, with any escapes.
+  room = json.unquote("\"{written}\"") else written
+  path = unquoted_line("{mode}.targets.{room}")
   error.with_logged_path(path)
 }
 

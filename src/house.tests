@@ -99,6 +99,7 @@ test "a bad target is refused, with its room's name" {
   expect targets_refusal(`{"Living room": ` + each("0.9", "100000.1", "-5", "1e30", "9.25") + "}")
     .starts_with(`"modes[0].targets.Living room": `)
 
+  expect targets_refusal(`{"K\u00fcche": 0}`).contains("targets.Küche")
   expect mode_refusal(`{"name": "Away", "percent": 4}`)
     == "the mode Away gives Study a target of 0.8, which must be 1 to 100000"
   expect House.parse(
