@@ -1,22 +1,25 @@
 # Notes
 
 ## Open questions about the spec
-- **Do Normal's earlier rounds also count towards giving up, once the house is back in Normal?** The ticket says that they count towards best settings and swings, and that a system that's off target is corrected again. Taken to mean that they count for everything. So a system that's still off target, with a room that has already crossed six times, is abandoned again without a correction, and settings that missed twice still aren't tried. The alternative is to allow it one fresh correction.
+- **May `--hold` take a valve below its `min_step`?** The ticket wants to close a room that isn't in use, and doesn't list a low step as a bad option, but SPEC.md says that no valve is commanded below its minimum step. That rule is kept, so such a hold is refused with exit 2, and a message that names the room and its minimum. To close a room, give it a `min_step` of 0 in the plan. The alternatives are to let a hold override the minimum, or to hold the valve at its minimum, which isn't the step that was asked for.
 
 ## Rules that must always hold
 1. A reading counts only if it was taken after the fan, every valve and the air on its duct system had settled.
-2. No valve is ever told to go below its minimum step, in any mode.
+2. No valve is ever told to go below its minimum step, in any mode, even by `--hold`.
 3. A mode is called balanced only when every room met that mode's targets in the same round, at settings that no stuck motor rules out when the run ends. My house is called balanced only when every mode is.
 4. However a run ends, short of a second Ctrl-C, its last round is Normal's. A system that isn't on its Normal targets is left at the best Normal settings that were measured and that its fan and valves can still reach, unless a stuck one keeps slipping.
 5. For Normal, the sheet shows where the valves really are and what was measured there, and for another mode, that mode's last round. Every mode that was tried names any valve or fan that stuck at any time.
 6. The run always ends, whatever the modes, even if a valve or a fan sticks, a reading never steadies or the corrections swing.
 7. If any measured Normal settings that a system can still reach left no room LOW, it's never left at settings that were only measured with a room LOW, unless a stuck motor keeps slipping.
 8. The reason that the sheet gives for abandoning a system was true of that system, in that mode, when it was abandoned.
-9. A room whose valve is stuck is never said to have swung, in any mode.
+9. A room whose valve is stuck or held is never said to have swung, in any mode.
+10. Unless it sticks, a held valve is at the step that I chose in every round of the visit.
+11. Holding a valve never excuses its room from its target.
+12. Without `--hold`, no valve is held, and every run's answer is as it was before there were holds.
 
 ## Other rules
 - Readings, best settings, swings and reasons belong to one mode. The rules below apply to each mode by itself, except that a motor that sticks in one is stuck in all that follow.
-- Going back to Normal starts its `--rounds`, and each system's tries at its best settings, afresh, and drops the reasons for abandoning. Its earlier rounds still count.
+- Going back to Normal starts its `--rounds`, and each system's tries at its best settings, afresh, and drops the reasons for abandoning. Its earlier rounds still count, towards giving up too. So a system that's still off target, with a room that has already crossed six times, is abandoned again without a correction, and settings that missed twice still aren't tried.
 - The house has left Normal once another mode's first round has begun, even if nothing moved. It then always takes a round to go back, and a stuck motor is told to stay where it is.
 - A mode whose last round had a stuck motor away from where it ends the run is NOT BALANCED, and isn't tried again. The sheet says that those settings can't be reached, even if they were off target or had no readings.
 - A mode's `percent` isn't applied to a room that's named in its `targets`, so it can't put that room out of range.
@@ -25,7 +28,10 @@
 - With a motor that keeps slipping, ending comes before going back. A system is sent back to its best settings at most three times, and once more for each stuck motor. After that it's left where it is, and the sheet says that those aren't its best settings.
 - A house that could be balanced may still be abandoned. The corrections can miss settings that would do, most often with a tight tolerance or coarse valves.
 - One unsteady room voids that round's readings for its whole duct system.
-- A mode's first round measures the house as it finds it, except that a valve or fan outside its limits is brought within them.
+- A mode's first round measures the house as it finds it, except that a valve or fan outside its limits is brought within them, and a held valve that isn't known to be stuck is sent to its step.
+- Once a held valve is stuck, it's left where it is, and no later mode sends it to its step again.
+- A room that's held shut still gets points for being LOW, so the corrections may run the fan much faster for the little air that leaks through.
+- A hold's STEP is digits alone, with no sign or spaces. A room that's held twice is refused even if the steps agree.
 - Every system is measured in every round, even one that's on target or abandoned. Going back to the best settings takes a round, so a run can go past `--rounds`.
 - A flow exactly at the edge of the tolerance is within it. The sheet rounds errors away from zero.
 - A reading is the mean of 10 samples, a second apart, that agree within 2% or 0.2 m³/h. A system is unsteady if they don't, or if a motor is seen to move during them or while the air settles. One that's unsteady three times running in one round is abandoned.
