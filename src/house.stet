@@ -45,7 +45,10 @@ pub type Room {
   pub readonly min_step: Step,
   pub readonly max_step: Step,
   pub readonly start_step: Step,
-} where min_step <= max_step
+  pub readonly held_step: Step? = none,  // where the installer wants the valve to stay
+} where min_step <= (held_step else min_step) <= max_step
+
+pub fn Room.is_held(self) -> Bool { @held_step is not none }
 
 pub data RepeatedName { name: Text }
 
@@ -75,9 +78,28 @@ pub BadMode is Shown {
   }
 }
 
+pub type BadHold =
+  | malformed(written: Text)
+  | repeated(room: Text)
+  | past_fully_open(room: Text, max_step: Step)
+  | below_minimum(room: Text, min_step: Step)
+
+pub BadHold is Shown {
+  fn text(self) -> LogLine {
+    match self {
+      :malformed(written) => "--hold takes ROOM=STEP, with a whole number, and not {written}"
+      :repeated(room) => "can't hold {room} twice"
+      :past_fully_open(room, max_step) =>
+        "can't hold {room} past step {max_step}, which is fully open"
+      :below_minimum(room, min_step) =>
+        "can't hold {room} below step {min_step}, which is its min_step in the plan"
+    }
+  }
+}
+
 // Returns the house with a mode's targets in place of its own.
 pub fn House.in_mode(self, mode: Mode) -> House {
-  // Nothing else changes, so neither do the tolerance and the motors' limits.
+  // Nothing else changes, so neither do the tolerance, the motors' limits and the holds.
   claim result.systems.size == @systems.size
   claim every at, system in @systems {
     identical(result.systems[at], system.with_targets(mode.targets[at]))
@@ -106,6 +128,24 @@ pub fn House.room(self, name: Str) -> Room {
   }
 
   fail NoSuchRoom { name }
+}
+
+// Holds a room's valve at a step, given as ROOM=STEP.
+pub fn House.hold(edit self, written: Str) {
+  (name, some(digits)) = written.cut_last('=') else fail BadHold.malformed(written)
+  if digits.is_empty() or not digits.bytes.all(c => c.is_digit()) {
+    fail BadHold.malformed(written)
+  }
+
+  room = @room(name)
+  if room.is_held() { fail BadHold.repeated(room.name) }
+
+  // Digits only fail to parse if there are too many for an Int.
+  too_far = BadHold.past_fully_open(room.name, room.max_step)
+  step = digits.to_int() else fail too_far
+  if step > room.max_step { fail too_far }
+  if step < room.min_step { fail BadHold.below_minimum(room.name, room.min_step) }
+  @systems[room.system].rooms[room.index].held_step = step
 }
 
 pub fn House.parse(source: [u8]) -> House {

@@ -23,6 +23,12 @@ pub fn cottage_with_modes(modes: Str) -> House {
   cottage_with(`"systems":`, `"modes": [` + modes + `], "systems":`)
 }
 
+// A house with some valves held, each given as ROOM=STEP.
+pub fn holding(take home: House, holds: [Str]) -> House {
+  for written in holds { home.hold(written) }
+  home
+}
+
 pub fn simulated(home: House, faults: [(Str, FaultKind)], pace: Pace, seed: Int = 1) -> Simulator {
   placed = faults.map(((name, kind)) => Fault { room: home.room(name), kind })
   Simulator(home, placed, seed, pace)
