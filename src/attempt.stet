@@ -155,7 +155,7 @@ fn decide(system: System, past: History, stop: Reason?) -> Decision {
     invariant rejected == 0 or has_missed_twice(system, past)
 
     handling = system.rooms.map(room => Handling {
-      is_stuck: past.is_stuck(room.index),
+      is_fixed: past.is_stuck(room.index) or room.is_held(),
       gain: if may_ease { gain(reversals[room.index]) } else { 1.0 },
     })
 

@@ -1,6 +1,6 @@
 import ./house { House }
 import ./plan { Flow, Step }
-import ./samples { bathroom_round, cottage, cottage_json, exact_flows }
+import ./samples { bathroom_round, cottage, cottage_json, exact_flows, holding }
 
 fn extract() -> System { cottage().systems[1] }
 
@@ -49,6 +49,16 @@ test "crossings from before a valve stuck are no reason to give up" {
   var attempt = after(six_crossings[..6])
   attempt.record(bathroom_round(45, 38, 66))
   expect attempt.next_settings(extract(), none) is not none and attempt.abandoned is none
+}
+
+test "a held room's crossings aren't swings, and the fan corrects it" {
+  system = holding(cottage(), ["Bathroom=30"]).systems[1]
+  var attempt = after(six_crossings.map(((_, flow)) => (Step(30), flow)))
+  attempt.record(bathroom_round(30, 30, 40))
+  expect attempt.next_settings(system, none) is some(next)
+    and next.steps[1] == 30
+    and next.speed > 60
+  expect attempt.abandoned is none and not attempt.history.has_swung(system, system.rooms[1])
 }
 
 test "a system keeps its reason if the valve that swung then jams on the way back" {

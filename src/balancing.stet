@@ -21,8 +21,8 @@ pub fn Run.is_balanced(self, home: House) -> Bool {
 }
 
 // Tries no new settings after `max_rounds` or a cancel, but may take more rounds to go back to the
-// best ones. The first round measures the house as it was found. Of the `previous` mode's run, only
-// the stuck motors carry over.
+// best ones. The first round measures the house as it was found, apart from the holds. Of the
+// `previous` mode's run, only the stuck motors carry over.
 pub fn balance(
   home: House,
   max_rounds: Int,
@@ -62,15 +62,23 @@ pub fn balance(
   // Whatever the motors do, the rounds run out.
   claim measure_all.calls.size <= most_rounds(home, max_rounds)
 
-  as_found = home.systems.map(system => measuring.positions(system))
-  var run = Run {
-    attempts: measure_all(home, as_found, pace).map(first => Attempt(first)),
-    rounds: 1,
-  }
+  start = home.systems.map(system => first_settings(system, measuring.positions(system), previous))
+  var run = Run { attempts: measure_all(home, start, pace).map(first => Attempt(first)), rounds: 1 }
 
   if previous is some(other) { run.note_stuck_motors(home, other) }
   run.finish(home, max_rounds, pace, on_round)
   run
+}
+
+// Leaves each motor where it was `found`, except for a held valve that isn't known to be stuck.
+fn first_settings(system: System, found: Settings, previous: read Run?) -> Settings {
+  steps = system.rooms.map(room => {
+    at = room.index
+    is_stuck = previous is some(run) and run.attempts[system.index].history.is_stuck(at)
+    if room.held_step is some(step) and not is_stuck { step } else { found.steps[at] }
+  })
+
+  Settings { speed: found.speed, steps }
 }
 
 // Sends every system back to where this run left it, from where the `previous` mode's run did.

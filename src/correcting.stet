@@ -10,8 +10,9 @@ const refinements = 40
 const margin = 3         // Aim for a third of the tolerance, since a prediction is never exact.
 const least_flow = 0.05  // A reading of 0.0 only means less than this.
 
-// How to treat a room. `gain` is the share of its error to correct.
-pub data Handling { is_stuck: Bool = false, gain: F64 = 1.0 }
+// How to treat a room. A valve that's stuck or held is fixed, and `gain` is the share of the room's
+// error to correct.
+pub data Handling { is_fixed: Bool = false, gain: F64 = 1.0 }
 
 // A room is expected to get its flow in `network`, times its scale.
 type Forecast { system: read System, network: Network, scales: List<F64> }
@@ -38,7 +39,7 @@ pub fn propose(
     for _ in 0..refinements { forecast.refine(speed, edit ideal, handling) }
     steps = system.rooms.map(room => {
       at = room.index
-      if handling[at].is_stuck { current.steps[at] } else { airflow.nearest_step(room, ideal[at]) }
+      if handling[at].is_fixed { current.steps[at] } else { airflow.nearest_step(room, ideal[at]) }
     })
 
     // The nearest step can leave a room LOW, so wider ones are tried too. Each takes air from the
@@ -69,7 +70,7 @@ fn widen_low_rooms(
 ) -> Bool {
   var has_widened = false
   for at, room in system.rooms {
-    if handling[at].is_stuck or steps[at] >= room.max_step { continue }
+    if handling[at].is_fixed or steps[at] >= room.max_step { continue }
     if judging.level(flows[at], room.target, system.tolerance) == :low {
       steps[at] += 1
       has_widened = true
@@ -127,7 +128,7 @@ fn Forecast.flows(self, settings: Settings) -> List<Flow> {
 fn Forecast.refine(self, speed: Int, edit ideal: [F64], handling: [Handling]) {
   planned = @network.flows(speed, ideal)
   for at, room in @system.rooms {
-    if handling[at].is_stuck { continue }
+    if handling[at].is_fixed { continue }
     wanted = ideal[at] * F64(room.target) / (planned[at] * @scales[at])
     ideal[at] = wanted.clamp(opening(room, room.min_step), opening(room, room.max_step))
   }

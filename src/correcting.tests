@@ -16,7 +16,7 @@ test "one correction balances a house that's built to plan, without a needlessly
 
 test "the other rooms are balanced around a stuck valve" {
   supply = cottage().systems[0]
-  settings = corrected(supply, Handling { is_stuck: true })
+  settings = corrected(supply, Handling { is_fixed: true })
   expect settings.steps[1] == 50
   expect judging.rooms_off_target(supply, exact_flows(supply, settings)) == [1]
 }
@@ -31,7 +31,7 @@ test "the other rooms are balanced around a valve at its minimum" {
 test "a room whose valve is stuck nearly shut gets its air, though another is left HIGH" {
   supply = cottage_with(`20, "min_step": 4`, `20, "min_step": 15`).systems[0]
   current = Settings { speed: 50, steps: [50, 50, 50, 13] }
-  handling = [Handling {}, Handling {}, Handling {}, Handling { is_stuck: true }]
+  handling = [Handling {}, Handling {}, Handling {}, Handling { is_fixed: true }]
   flows = exact_flows(supply, propose(supply, current, exact_flows(supply, current), handling))
   expect supply.rooms.map(room => judging.level(flows[room.index], room.target, 5))
     == [:ok, :high, :ok, :ok]

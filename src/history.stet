@@ -77,12 +77,12 @@ pub fn History.stuck_motor_count(self, system: System) -> Int {
   system.rooms.count(room => @is_stuck(room.index)) + if @is_fan_stuck() { 1 } else { 0 }
 }
 
-// How often a room has gone from too little air to too much, or back. If its valve is stuck, that's
-// put down to the fan and the other valves, and none of it counts.
+// How often a room has gone from too little air to too much, or back. If its valve is stuck or
+// held, that's put down to the fan and the other valves, and none of it counts.
 pub fn History.reversals(self, system: System, room: Room) -> Int {
   claim if @is_stuck(room.index) { result == 0 }
 
-  if @is_stuck(room.index) { return 0 }
+  if @is_stuck(room.index) or room.is_held() { return 0 }
   var misses = List<Level>()
   for round in @rounds {
     :steady(flows) = round.readings else continue

@@ -1,6 +1,6 @@
 import ./attempt { Reason }
 import ./rig { Rig }
-import ./samples { cottage, cottage_with_modes, simulated }
+import ./samples { cottage, cottage_with_modes, holding, simulated }
 import ./settings { Motor }
 import ./simulator { FaultKind }
 import ./unreliable { Breakdown, UnreliableRig }
@@ -88,4 +88,37 @@ test "a motor that stuck two modes ago is still left where it is" {
   }
 
   expect visit.normal.attempts[1].history.latest().commanded.steps == [50, 33, 50]
+}
+
+// Where a room's valve was sent in each round.
+fn commands_to(name: Str) -> List<Int> {
+  Rig.move_valve.calls.filter(call => call.args.room.name == name).map(call => Int(call.args.step))
+}
+
+test "every mode is balanced around a held valve, which doesn't count as stuck" {
+  home = holding(three_modes(), ["Study=15"])
+  pace = Pace.start(1)
+  with Rig = simulated(home, [], pace) {
+    visit = balance(home, 20, pace, _ => {})
+    expect visit.is_balanced(home) and commands_to("Study") == List.filled(visit.rounds(), 15)
+    expect visit.normal.attempts[0].history.stuck_motor_count(home.systems[0]) == 0
+  }
+}
+
+test "a held valve that starts late is in place for the first readings" {
+  (visit, _) = visit_to(holding(cottage(), ["Study=16"]), [("Study", :sticky)])
+  first = visit.normal.attempts[0].history.rounds[0]
+  expect first.reached.steps == [50, 16, 50, 50] and first.readings is :steady(_)
+}
+
+test "a held valve that sticks is left where it is, in every later mode too" {
+  home = holding(three_modes(), ["Bathroom=40"])
+  from_round = each(1..=4)
+  slipping = Breakdown { system: 1, motor: :valve(1), from_round, slips_to: [33] }
+  with Rig = UnreliableRig(home, [slipping]) {
+    visit = balance(home, 2, Pace.start(1), _ => {})
+    expect visit.normal.attempts[1].history.is_stuck(1)
+    expect commands_to("Bathroom")
+      == List.filled(from_round, 40) + List.filled(visit.rounds() - from_round, 33)
+  }
 }
