@@ -37,6 +37,7 @@ type Rounds = Int where it >= 1
 data Options {
   plan: cli.FileOrDash,    // the target flows and duct trees, in JSON
   rounds: Rounds = 20,     // try no new settings after N rounds of a mode
+  hold: List<Text>,        // keep a valve at a step, where 0 is closed
   speedup: Speedup = 100,  // run the house N times as fast as real time
   seed: Int = 1,           // choose how the house differs from its plan
   stuck: List<Text>,       // simulate a valve that never moves
@@ -48,6 +49,7 @@ data Options {
 
 Options is cli.Cli {
   plan as "PLAN"
+  hold as "--hold ROOM=STEP"
   stuck as "--stuck ROOM"
   jams as "--jams ROOM"
   sticky as "--sticky ROOM"
@@ -105,8 +107,12 @@ fn main() -> u8 {
   claim if not balance_and_print called { result == 2 or cli.report returned result }
 
   options = cli.read<Options>("airbalance") catch e { return cli.report(e) }
-  home = House.parse(io.reader_or_stdin(options.plan.path()).read_all()) catch e {
+  var home = House.parse(io.reader_or_stdin(options.plan.path()).read_all()) catch e {
     return report_error(2, "{e}")
+  }
+
+  for written in options.hold {
+    home.hold(written) catch e { return report_error(2, "{e}") }
   }
 
   faults = options.faults(home) catch e { return report_error(2, "{e}") }

@@ -504,3 +504,149 @@ test "Ctrl-C in another mode still puts Normal's settings back" with scenarios {
     )
   })
 }
+
+// One room, whose valve has four steps and starts fully open.
+fn kitchen_json(speeds: (Int, Int, Int), target: Flow) -> Text {
+  extract_json(speeds, target, start_step: 4).replace(`"max_step": 2`, `"max_step": 4`)
+}
+
+// Two rooms on a fan with one speed. The store's valve may be closed.
+fn store_json(living_room: Flow, store: Flow) -> Text {
+  """
+    \{"name": "Supply",
+      "fan": \{"max_pressure": 2000, "max_flow": 500,
+        "min_speed": 12, "max_speed": 12, "start_speed": 12},
+      "ducts": [
+        \{"length": 9, "diameter": 75,
+          "room": \{"name": "Living room", "target": {living_room}, "min_step": 1, "max_step": 2}},
+        \{"length": 8, "diameter": 75,
+          "room": \{"name": "Store", "target": {store}, "min_step": 0, "max_step": 4}}]}
+    """
+}
+
+test "the fan puts a held room right" with scenarios {
+  with_tool(() => {
+    systems = kitchen_json(speeds: (8, 12, 8), target: 23.3)
+    ended = run_flat(systems, "", "--hold kitchen=2")
+    expect ended.exit_code == 0 and ended.stdout == """
+      Flat: balanced after 2 rounds
+
+      Extract: fan at 12%, tolerance ±5%
+      Room     Target m³/h  Flow m³/h  Error  Valve  Result  Notes
+      Kitchen         23.3       23.4  +0.5%    2/4  ok      held
+
+      """
+  })
+}
+
+test "a held room isn't excused from its target" with scenarios {
+  with_tool(() => {
+    systems = kitchen_json(speeds: (10, 10, 10), target: 29)
+    ended = run_flat(systems, "", "--rounds 2 --hold Kitchen=2")
+    expect ended.exit_code == 1 and ended.stdout == """
+      Flat: NOT BALANCED after 2 rounds
+
+      Extract: fan at 10%, tolerance ±5%
+      Room     Target m³/h  Flow m³/h   Error  Valve  Result  Notes
+      Kitchen         29.0       19.5  -32.8%    2/4  LOW     held
+      Abandoned, because the rounds ran out.
+      Left at the best measured settings that can still be reached.
+
+      """
+  })
+}
+
+test "the other valves work around a held one" with scenarios {
+  with_tool(() => {
+    systems = store_json(living_room: 18, store: 18.8)
+    ended = run_flat(systems, "", "--hold Store=2")
+    expect ended.exit_code == 0 and ended.stdout == """
+      Flat: balanced after 2 rounds
+
+      Supply: fan at 12%, tolerance ±5%
+      Room         Target m³/h  Flow m³/h  Error  Valve  Result  Notes
+      Living room         18.0       18.4  +2.3%    1/2  ok
+      Store               18.8       18.4  -2.2%    2/4  ok      held
+
+      """
+  })
+}
+
+test "valves can be held closed and fully open, from the first round" with scenarios {
+  with_tool(() => {
+    systems = store_json(living_room: 40, store: 19.5)
+    ended = run_flat(systems, "", `--rounds 1 --hold Store=0 --hold "Living room=2"`)
+    expect ended.exit_code == 1 and ended.stdout == """
+      Flat: NOT BALANCED after 1 round
+
+      Supply: fan at 12%, tolerance ±5%
+      Room         Target m³/h  Flow m³/h   Error  Valve  Result  Notes
+      Living room         40.0       30.3  -24.3%    2/2  LOW     held, fully open
+      Store               19.5        0.7  -96.5%    0/4  LOW     held
+      Abandoned, because the rounds ran out.
+      Left at the best measured settings that can still be reached.
+
+      """
+  })
+}
+
+test "a valve is held in every mode" with scenarios {
+  with_tool(() => {
+    systems = kitchen_json(speeds: (8, 12, 10), target: 19.5)
+    modes = `{"name": "Boost", "percent": 150}, {"name": "Night", "percent": 80}`
+    ended = run_flat(systems, modes, "--rounds 2 --hold Kitchen=2")
+    expect ended.exit_code == 1 and ended.stdout == """
+      Flat: NOT BALANCED after 6 rounds
+
+      Mode Normal: balanced
+
+      Extract: fan at 10%, tolerance ±5%
+      Room     Target m³/h  Flow m³/h  Error  Valve  Result  Notes
+      Kitchen         19.5       19.5   0.0%    2/4  ok      held
+
+      Mode Boost: NOT BALANCED
+
+      Extract: fan at 12%, tolerance ±5%
+      Room     Target m³/h  Flow m³/h   Error  Valve  Result  Notes
+      Kitchen         29.3       23.4  -20.2%    2/4  LOW     held
+      Abandoned, because the rounds ran out.
+
+      Mode Night: balanced
+
+      Extract: fan at 8%, tolerance ±5%
+      Room     Target m³/h  Flow m³/h  Error  Valve  Result  Notes
+      Kitchen         15.6       15.6   0.0%    2/4  ok      held
+
+      """
+  })
+}
+
+test "a held valve that doesn't arrive is stuck" with scenarios {
+  with_tool(() => {
+    systems = kitchen_json(speeds: (8, 12, 8), target: 23.3)
+    ended = run_flat(systems, "", "--hold Kitchen=2 --stuck Kitchen")
+    expect ended.exit_code == 0 and ended.stdout == """
+      Flat: balanced after 1 round
+
+      Extract: fan at 8%, tolerance ±5%
+      Room     Target m³/h  Flow m³/h  Error  Valve  Result  Notes
+      Kitchen         23.3       23.1  -0.9%    4/4  ok      valve stuck, held
+
+      """
+  })
+}
+
+test "a bad hold exits with 2, prints no sheet, and names the room" with scenarios {
+  holds = each("Kitchen=5", "Kitchen=2 --hold Kitchen=3", "Kitchen=0", "Kitchen", "Kitchenette=2")
+  with_tool(() => {
+    refused = run_flat(kitchen_json(speeds: (8, 12, 8), target: 23.3), "", "--hold {holds}")
+    expect refused.exit_code == 2 and refused.stdout == ""
+    expect refused.stderr.contains(holds.cut('=').0)
+  })
+}
+
+test "the help shows how to hold a valve" with scenarios {
+  with_tool(() => {
+    expect run_command("--help").stdout.contains("--hold ROOM=STEP")
+  })
+}

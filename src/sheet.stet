@@ -225,6 +225,7 @@ fn row(system: System, room: Room, past: History) -> List<Text> {
   valve = "{step}/{room.max_step}"
   var cells: List<Text> = [room.name, "{room.target}"], notes = List<Str>()
   if past.is_stuck(room.index) { notes.push("valve stuck") }
+  if room.is_held() { notes.push("held") }
   if step < room.min_step { notes.push("below its minimum step") }
   if past.has_swung(system, room) { notes.push("swung back and forth") }
 

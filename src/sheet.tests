@@ -2,7 +2,7 @@ import ./measuring
 import ./pace { Pace }
 import ./plan { Step, Tolerance }
 import ./rig { Rig }
-import ./samples { bathroom_round, cottage }
+import ./samples { bathroom_round, cottage, holding }
 import ./unreliable { Breakdown, UnreliableRig, true_flows }
 import ./visits
 
@@ -37,6 +37,18 @@ test bathroom_row {
   50, 50, 40.0 => "50.0|40.0|-20.0%|50/50|LOW|fully open"
   8, 2, 5.0    => "50.0|5.0|-90.0%|2/50|LOW|valve stuck, below its minimum step"
   30, 30, none => "50.0|-|-|30/50|NO READING|didn't settle"
+}
+
+fn held_notes(step: Step, reached: Step, flow: Flow?) -> Text {
+  extract = holding(cottage(), ["Bathroom={step}"]).systems[1]
+  row(extract, extract.rooms[1], History(bathroom_round(step, reached, flow)))[6]
+}
+
+test held_notes {
+  30, 30, 51.0 => "held"
+  8, 8, 60.0   => "held, at its minimum step"
+  8, 2, 5.0    => "valve stuck, held, below its minimum step"
+  30, 30, none => "held, didn't settle"
 }
 
 test "a stuck fan is named, at the speed that it really has" {
