@@ -353,6 +353,7 @@ test "the run ends whatever the motors do, and at its best unless one keeps slip
 type Tenths = Int where 5 <= it <= 15
 type DrawnModes = List<Tenths> where 1 <= it.size <= 2
 type ShortRun = Int where 1 <= it <= 4
+type HeldStep = Int where 8 <= it <= 50  // This suits any valve in the cottage.
 
 // The unreliable rig's valves overreact, so with less than this few modes would be balanced.
 const wide_tolerance = 60
@@ -381,12 +382,24 @@ fn was_balanced(home: House, log: [Reported], mode: Str, tenths: Int) -> Bool {
   })
 }
 
+// A held valve is sent to its step in every round, up to the first in which it doesn't get there.
+fn expect_holds_kept(system: System, rounds: [Measurement]) {
+  for at, room in system.rooms {
+    step = room.held_step else continue
+    for round in rounds {
+      expect round.commanded.steps[at] == step
+      if round.reached.steps[at] != step { break }
+    }
+  }
+}
+
 test "a visit ends in Normal with true verdicts, whatever breaks and whenever it's canceled" (
   drawn: DrawnBreakdowns,
   modes: DrawnModes,
   max_rounds: ShortRun,
   half_minutes: Small,
   may_slip: Bool,
+  holds: [HeldStep?; 3],
 ) {
   set_time_limit(120s)
   var written = json.decode<plan.House>(cottage_json)
@@ -395,7 +408,12 @@ test "a visit ends in Normal with true verdicts, whatever breaks and whenever it
     written.modes.push(plan.Mode { name: "{at}", percent: 10 * tenths })
   }
 
-  home = House.parse(json.encode_deep(written))
+  var home = House.parse(json.encode_deep(written))
+  if each(false, true) {
+    for at, name in ["Study", "Kitchen", "Utility"] {
+      if holds[at] is some(step) { home.hold("{name}={step}") }
+    }
+  }
 
   // The breakdowns are spread over the modes.
   breakdowns = drawn.map(each => Breakdown {
@@ -431,6 +449,7 @@ test "a visit ends in Normal with true verdicts, whatever breaks and whenever it
       others = log.filter(round => round.mode != "Normal").map(round => round.measured[at])
       left = measuring.positions(system)
       expect rounds[rounds.size - 1].reached == left
+      expect_holds_kept(system, log.map(round => round.measured[at]))
 
       targets = system.rooms.map(room => Flow(room.target))
       if not may_slip and misses(targets, true_flows(system, left), wide_tolerance).rooms > 0 {

@@ -51,6 +51,16 @@ def test_large_building_with_modes():
     assert code == 0 and sheet.count("  ok") == 2 * 2000, errors
 
 
+def test_large_building_with_every_valve_held():
+    steps = {f"Room {floor}.{n}": (floor + n) % 51 for floor in range(40) for n in range(50)}
+    holds = [f"--hold={name.upper()}={step}" for name, step in steps.items()]
+    process = start(large_building(40, 50), "--speedup", "1000000", *holds)
+    sheet, errors = process.communicate()
+    rows = [line.split() for line in sheet.splitlines() if "  held" in line]
+    assert process.returncode == 1, errors
+    assert [row[5] for row in rows] == [f"{step}/50" for step in steps.values()], errors
+
+
 def test_many_modes():
     modes = [{"name": f"M{n}", "percent": 60 + n * 37 % 50} for n in range(500)]
     code, sheet, errors = run([system("Supply", [room("A", 60), room("B", 50)])], modes=modes)
@@ -97,6 +107,7 @@ def test_signal():
 
 test_large_building()
 test_large_building_with_modes()
+test_large_building_with_every_valve_held()
 test_many_modes()
 test_speed_changes_nothing()
 test_extreme_numbers()
