@@ -98,6 +98,9 @@ pub spec fn most_returns(system: System) -> Int { 3 + 1 + system.rooms.size }
 pub fn Attempt.next_settings(edit self, system: System, stop: Reason?) -> Settings? {
   claim identical(@history, old @history)
   claim if result is none { @may_be_left(system) }
+  claim if result is some(settings) and @history.keeps_holds(system) {
+    @history.fits_holds(system, settings)
+  }
 
   // A system is only given up on for a true reason, and it keeps the first that it's given.
   claim if @abandoned != old @abandoned {
@@ -143,6 +146,9 @@ type Decision = move_to(Settings) | abandon(Reason)
 
 fn decide(system: System, past: History, stop: Reason?) -> Decision {
   claim if result is :abandon(reason) { is_true_reason(reason, system, past, stop) }
+  claim if result is :move_to(settings) and past.keeps_holds(system) {
+    past.fits_holds(system, settings)
+  }
 
   latest = past.latest()
   :steady(flows) = latest.readings else return :abandon(:unsteady)

@@ -40,6 +40,7 @@ pub fn balance(
   }
 
   claim result.ends_with_last_round(home)
+  claim result.keeps_holds(home)
 
   // It knows of just the stuck motors that the previous mode did, and those that it found.
   claim every at: Int, motor: Motor {
@@ -63,15 +64,41 @@ pub fn balance(
   claim measure_all.calls.size <= most_rounds(home, max_rounds)
 
   start = home.systems.map(system => first_settings(system, measuring.positions(system), previous))
+  prove every at, system in home.systems {
+    every valve, room in system.rooms {
+      if room.held_step is some(step) and start[at].steps.get(valve) != step {
+        previous is some(other) and other.has_stuck(at, :valve(valve))
+      }
+    }
+  }
+
   var run = Run { attempts: measure_all(home, start, pace).map(first => Attempt(first)), rounds: 1 }
 
   if previous is some(other) { run.note_stuck_motors(home, other) }
+
+  // A valve that wasn't sent to its held step is known to be stuck in this mode too.
+  prove every at, system in home.systems {
+    every valve in 0..system.rooms.size {
+      run.stuck_elsewhere(at, :valve(valve))
+        == (previous is some(other) and other.has_stuck(at, :valve(valve)))
+    }
+  }
+
+  prove every at, system in home.systems { run.attempts[at].history.fits_holds(system, start[at]) }
+  prove run.keeps_holds(home)
   run.finish(home, max_rounds, pace, on_round)
   run
 }
 
 // Leaves each motor where it was `found`, except for a held valve that isn't known to be stuck.
 fn first_settings(system: System, found: Settings, previous: read Run?) -> Settings {
+  claim result.speed == found.speed and result.steps.size == system.rooms.size
+  claim every at, room in system.rooms {
+    has_stuck = previous is some(run) and run.has_stuck(system.index, :valve(at))
+    result.steps[at]
+      == if has_stuck { found.steps[at] } else { room.held_step else found.steps[at] }
+  }
+
   steps = system.rooms.map(room => {
     at = room.index
     is_stuck = previous is some(run) and run.attempts[system.index].history.is_stuck(at)
@@ -98,6 +125,7 @@ pub fn Run.resume(
   }
 
   claim @ends_with_last_round(home)
+  claim if (old self).keeps_holds(home) { @keeps_holds(home) }
   claim 1 <= measure_all.calls.size <= most_rounds(home, max_rounds)
 
   // The earlier rounds still count, and so do the motors that have stuck since.
@@ -119,7 +147,13 @@ pub fn Run.resume(
   })
 
   for edit each in @attempts { each.reopen() }
+  prove if (old self).keeps_holds(home) { @keeps_holds(home) }
+  prove if @keeps_holds(home) {
+    every at, system in home.systems { @attempts[at].history.fits_holds(system, way_back[at]) }
+  }
+
   @record(measure_all(home, way_back, pace))
+  prove if (old self).keeps_holds(home) { @keeps_holds(home) }
   @finish(home, max_rounds, pace, on_round)
 }
 
@@ -138,6 +172,7 @@ fn Run.finish(edit self, home: House, max_rounds: Int, pace: Pace, on_round: fn(
   }
 
   claim if measure_all called { @ends_with_last_round(home) }
+  claim if (old self).keeps_holds(home) { @keeps_holds(home) }
 
   // Each round has the settings that were last chosen.
   claim before measure_all(_, settings, _) {
@@ -161,6 +196,7 @@ fn Run.finish(edit self, home: House, max_rounds: Int, pace: Pace, on_round: fn(
     }
 
     invariant if measure_all called { @ends_with_last_round(home) }
+    invariant if (old self).keeps_holds(home) { @keeps_holds(home) }
     invariant @continues(old self)
     invariant every at, each in @attempts {
       identical(each.history.stuck_elsewhere, (old @attempts)[at].history.stuck_elsewhere)
@@ -231,6 +267,12 @@ pub spec fn Run.stuck_elsewhere(self, system: Int, motor: Motor) -> Bool {
 
 pub spec fn Run.has_stuck(self, system: Int, motor: Motor) -> Bool {
   @has_missed(system, motor) or @stuck_elsewhere(system, motor)
+}
+
+// Whether each held valve was at its step in every round, unless it has stuck.
+pub spec fn Run.keeps_holds(self, home: House) -> Bool {
+  @attempts.size == home.systems.size
+    and every at, system in home.systems { @attempts[at].history.keeps_holds(system) }
 }
 
 spec fn Run.is_open(self) -> Bool {
@@ -322,6 +364,10 @@ fn Run.next_settings(edit self, home: House, stop: Reason?) -> List<Settings>? {
     }
   }
 
+  claim if result is some(settings) and @keeps_holds(home) {
+    every at, system in home.systems { @attempts[at].history.fits_holds(system, settings[at]) }
+  }
+
   claim if (old self).is_within_returns(home) { @is_within_returns(home) }
   claim @returns() >= (old self).returns()
   claim if stop is not none and result is not none { @returns() > (old self).returns() }
@@ -353,6 +399,15 @@ fn measure_all(home: House, settings: [Settings], pace: Pace) -> List<Measuremen
   claim every at, system in home.systems {
     any measuring.measure(asked, wanted, _) returned measured {
       identical(asked, system) and wanted == settings[at] and measured == result[at]
+    }
+  }
+
+  // A held step is within its valve's limits, so it's commanded as it's asked for.
+  claim every at, system in home.systems {
+    every valve, room in system.rooms {
+      if room.held_step is some(step) and settings[at].steps.get(valve) == step {
+        result[at].commanded.steps.get(valve) == step
+      }
     }
   }
 

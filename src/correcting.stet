@@ -26,6 +26,10 @@ pub fn propose(
   handling: [Handling],
   is_fan_stuck: Bool = false,
 ) -> Settings {
+  claim every at in 0..system.rooms.size {
+    if handling[at].is_fixed { result.steps.get(at) == current.steps.get(at) }
+  }
+
   forecast = Forecast(system, current, flows, handling)
   var best = current, best_rank = rank(system, forecast.flows(current))
   var ideal = openings(system, current)

@@ -80,7 +80,7 @@ pub fn History.stuck_motor_count(self, system: System) -> Int {
 // How often a room has gone from too little air to too much, or back. If its valve is stuck or
 // held, that's put down to the fan and the other valves, and none of it counts.
 pub fn History.reversals(self, system: System, room: Room) -> Int {
-  claim if @is_stuck(room.index) { result == 0 }
+  claim if @is_stuck(room.index) or room.held_step is not none { result == 0 }
 
   if @is_stuck(room.index) or room.is_held() { return 0 }
   var misses = List<Level>()
@@ -96,6 +96,17 @@ pub fn History.reversals(self, system: System, room: Room) -> Int {
 
 // One reversal is just an overshoot.
 pub fn History.has_swung(self, system: System, room: Room) -> Bool { @reversals(system, room) >= 2 }
+
+// Whether some settings have every held valve at its step, apart from any that has stuck.
+pub spec fn History.fits_holds(self, system: System, settings: Settings) -> Bool {
+  every at, room in system.rooms {
+    if room.held_step is some(step) { settings.steps.get(at) == step or @has_stuck(:valve(at)) }
+  }
+}
+
+pub spec fn History.keeps_holds(self, system: System) -> Bool {
+  every round in @rounds { @fits_holds(system, round.reached) }
+}
 
 // Whether some settings have every stuck motor where the latest round found it.
 pub spec fn History.allows(self, settings: Settings) -> Bool {

@@ -218,8 +218,15 @@ fn row(system: System, room: Room, past: History) -> List<Text> {
   claim result[4] == "{latest.reached.steps[room.index]}/{room.max_step}"
   claim (result.size > 6 and result[6].starts_with("valve stuck")) == past.is_stuck(room.index)
 
-  // A room whose valve is stuck is never said to have swung.
-  claim if past.is_stuck(room.index) { not result[6].contains("swung") }
+  // Only "valve stuck" comes before "held".
+  claim (room.held_step is not none)
+    == (result.size > 6
+      and (result[6].starts_with("held") or result[6].starts_with("valve stuck, held")))
+
+  // A room whose valve is stuck or held is never said to have swung.
+  claim if past.is_stuck(room.index) or room.held_step is not none {
+    not result[6].contains("swung")
+  }
 
   step = past.latest().reached.steps[room.index]
   valve = "{step}/{room.max_step}"

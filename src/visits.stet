@@ -86,6 +86,9 @@ pub fn balance(home: House, max_rounds: Int, pace: Pace, on_round: fn(Progress))
     }
   }
 
+  // Unless it sticks, a held valve is at its step in every round of every mode.
+  claim result.normal.keeps_holds(home) and every run in result.others { run.keeps_holds(home) }
+
   // Every round is counted, and they run out.
   claim balancing.measure_all.calls.size == result.rounds()
   claim balancing.measure_all.calls.size <= (home.modes.size + 2) * most_rounds(home, max_rounds)
