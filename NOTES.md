@@ -1,11 +1,11 @@
 # Notes
 
 ## Open questions about the spec
-- **May `--hold` take a valve below its `min_step`?** The ticket wants to close a room that isn't in use, and doesn't list a low step as a bad option, but SPEC.md says that no valve is commanded below its minimum step. That rule is kept, so such a hold is refused with exit 2, and a message that names the room and its minimum. To close a room, give it a `min_step` of 0 in the plan. The alternatives are to let a hold override the minimum, or to hold the valve at its minimum, which isn't the step that was asked for.
+None.
 
 ## Rules that must always hold
 1. A reading counts only if it was taken after the fan, every valve and the air on its duct system had settled.
-2. No valve is ever told to go below its minimum step, in any mode, even by `--hold`.
+2. No valve is ever told to go below its minimum step, in any mode, even by `--hold`. A hold below the room's `min_step` is refused with exit 2, and a message that names the room and its minimum.
 3. A mode is called balanced only when every room met that mode's targets in the same round, at settings that no stuck motor rules out when the run ends. My house is called balanced only when every mode is.
 4. However a run ends, short of a second Ctrl-C, its last round is Normal's. A system that isn't on its Normal targets is left at the best Normal settings that were measured and that its fan and valves can still reach, unless a stuck one keeps slipping.
 5. For Normal, the sheet shows where the valves really are and what was measured there, and for another mode, that mode's last round. Every mode that was tried names any valve or fan that stuck at any time.
@@ -15,7 +15,7 @@
 9. A room whose valve is stuck or held is never said to have swung, in any mode.
 10. Unless it sticks, a held valve is at the step that I chose in every round of the visit.
 11. Holding a valve never excuses its room from its target.
-12. Without `--hold`, no valve is held, and every run's answer is as it was before there were holds.
+12. Without `--hold`, no valve is held.
 
 ## Other rules
 - Readings, best settings, swings and reasons belong to one mode. The rules below apply to each mode by itself, except that a motor that sticks in one is stuck in all that follow.

@@ -645,6 +645,31 @@ test "a bad hold exits with 2, prints no sheet, and names the room" with scenari
   })
 }
 
+// The bedroom's valve can't move, and the store's has four steps.
+fn bedroom_json(speeds: (Int, Int, Int), bedroom: Flow, store: Flow, min_step: Int) -> Text {
+  (slowest, fastest, start) = speeds
+  """
+    \{"name": "Supply",
+      "fan": \{"max_pressure": 2000, "max_flow": 500,
+        "min_speed": {slowest}, "max_speed": {fastest}, "start_speed": {start}},
+      "ducts": [
+        \{"length": 9, "diameter": 75,
+          "room": \{"name": "Bedroom", "target": {bedroom}, "min_step": 50}},
+        \{"length": 8, "diameter": 75,
+          "room": \{"name": "Store", "target": {store}, "min_step": {min_step}, "max_step": 4}}]}
+    """
+}
+
+test "a hold below the room's minimum step is refused" with scenarios {
+  with_tool(() => {
+    systems = bedroom_json(speeds: (8, 12, 8), bedroom: 18.5, store: 9.8, min_step: 1)
+    expect run_flat(systems, "", "--hold Store=0") == CommandResult {
+      exit_code: 2,
+      stderr: "airbalance: can't hold Store below step 1, which is its min_step in the plan\n",
+    }
+  })
+}
+
 test "the help shows how to hold a valve" with scenarios {
   with_tool(() => {
     expect run_command("--help").stdout.contains("--hold ROOM=STEP")
