@@ -675,3 +675,25 @@ test "the help shows how to hold a valve" with scenarios {
     expect run_command("--help").stdout.contains("--hold ROOM=STEP")
   })
 }
+
+test "a touchy valve that swings from end to end is brought to the step between" with scenarios {
+  with_tool(() => {
+    systems = kitchen_json(speeds: (20, 20, 20), target: 27.8)
+      .replace(`"length": 2`, `"length": 1`)
+      .replace(`"min_step": 1`, `"min_step": 2`)
+    ended = run_flat(systems, "", "--touchy Kitchen")
+    expect ended.exit_code == 0 and ended.stdout == """
+      Flat: balanced after 4 rounds
+
+      Extract: fan at 20%, tolerance ±5%
+      Room     Target m³/h  Flow m³/h  Error  Valve  Result  Notes
+      Kitchen         27.8       27.8   0.0%    3/4  ok      swung back and forth
+
+      """
+  })
+}
+
+test "the cottage is balanced though a touchy valve makes its room swing" with scenarios {
+  options = each(`--touchy "Living room" --seed 109`, "--touchy Utility --seed 2")
+  with_tool(() => { expect run_command("cottage.json {options}").exit_code == 0 })
+}

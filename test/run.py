@@ -7,6 +7,7 @@ import signal
 import subprocess
 
 PROGRAM = os.environ["PROGRAM"]
+EXAMPLES = os.path.join(os.path.dirname(os.path.abspath(__file__)), "..", "examples")
 
 
 def room(name, target, length=5, diameter=75, **valve):
@@ -67,6 +68,15 @@ def test_many_modes():
     assert code == 0 and sheet.count(": balanced\n") == 501, errors
 
 
+def test_touchy_valves_seldom_spoil_the_cottage():
+    rooms = ["Living room", "Study", "Main bedroom", "Nursery", "Kitchen", "Bathroom", "Utility"]
+    command = [PROGRAM, os.path.join(EXAMPLES, "cottage.json"), "--speedup", "1000000"]
+    codes = [subprocess.run([*command, "--touchy", name, "--seed", str(seed)],
+                            capture_output=True).returncode
+             for name in rooms for seed in range(1, 501)]
+    assert set(codes) <= {0, 1} and codes.count(1) <= 100, (set(codes), codes.count(1))
+
+
 def test_speed_changes_nothing():
     systems = large_building(2, 3)
     assert run(systems, 200) == run(systems)
@@ -109,6 +119,7 @@ test_large_building()
 test_large_building_with_modes()
 test_large_building_with_every_valve_held()
 test_many_modes()
+test_touchy_valves_seldom_spoil_the_cottage()
 test_speed_changes_nothing()
 test_extreme_numbers()
 test_rooms_that_get_next_to_no_air()
