@@ -93,11 +93,18 @@ spec fn has_missed_twice(system: System, past: History) -> Bool {
 // The most times that a system is sent back, which is if its fan and all its valves stick.
 pub spec fn most_returns(system: System) -> Int { 3 + 1 + system.rooms.size }
 
+// Whether some settings keep to every swinging room's limit, or are an abandoned system's best.
+pub spec fn Attempt.may_move_to(self, system: System, settings: Settings) -> Bool {
+  @history.fits_swings(system, settings)
+    or (@abandoned is not none and @history.best(system) is some(best) and settings == best.reached)
+}
+
 // Returns the settings for another round, or none if the system should be left as it is. With a
 // `stop`, no new settings are tried.
 pub fn Attempt.next_settings(edit self, system: System, stop: Reason?) -> Settings? {
   claim identical(@history, old @history)
   claim if result is none { @may_be_left(system) }
+  claim if result is some(settings) { @may_move_to(system, settings) }
   claim if result is some(settings) and @history.keeps_holds(system) {
     @history.fits_holds(system, settings)
   }
@@ -146,6 +153,7 @@ type Decision = move_to(Settings) | abandon(Reason)
 
 fn decide(system: System, past: History, stop: Reason?) -> Decision {
   claim if result is :abandon(reason) { is_true_reason(reason, system, past, stop) }
+  claim if result is :move_to(settings) { past.fits_swings(system, settings) }
   claim if result is :move_to(settings) and past.keeps_holds(system) {
     past.fits_holds(system, settings)
   }

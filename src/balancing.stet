@@ -364,6 +364,14 @@ fn Run.next_settings(edit self, home: House, stop: Reason?) -> List<Settings>? {
     }
   }
 
+  // No correction moves a swinging room's valve past its limit.
+  claim if result is some(settings) {
+    every at, system in home.systems {
+      settings[at] == @attempts[at].history.latest().reached
+        or @attempts[at].may_move_to(system, settings[at])
+    }
+  }
+
   claim if result is some(settings) and @keeps_holds(home) {
     every at, system in home.systems { @attempts[at].history.fits_holds(system, settings[at]) }
   }

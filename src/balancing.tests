@@ -1,5 +1,6 @@
 import json
 import sim
+import ./house { Room }
 import ./plan { Flow, Speed }
 import ./rig { Rig }
 import ./samples { cottage, cottage_json, cottage_with, cottage_with_modes, simulated }
@@ -465,5 +466,66 @@ test "a visit ends in Normal with true verdicts, whatever breaks and whenever it
     }
 
     expect visit.is_balanced(home) == all_balanced
+  }
+}
+
+// The furthest that a room's valve may be corrected after these rounds, from the ticket's words.
+fn furthest_move(room: Room, rounds: [Measurement], tolerance: Int) -> Int {
+  var furthest: Int = room.max_step, crossings = 0, largest = 0, was_high: Bool? = none
+  for at, round in rounds {
+    if at > 0 {
+      moved = round.reached.steps[room.index] - rounds[at - 1].reached.steps[room.index]
+      largest = max(largest, moved.abs())
+    }
+
+    :steady(flows) = round.readings else continue
+    if misses([room.target], [flows[room.index]], tolerance).rooms == 0 { continue }
+    is_high = flows[room.index] > room.target
+    if was_high is some(before) and before != is_high {
+      crossings += 1
+      if crossings >= 2 { furthest = max(largest / 2, 1) }
+      largest = 0
+    }
+
+    was_high = is_high
+  }
+
+  furthest
+}
+
+type Tight = Int where 1 <= it <= 5
+
+test "no correction moves a swinging room's valve past its limit, in any mode" (
+  are_touchy: [Bool; 7],
+  tolerance: Tight,
+  max_rounds: FewRounds,
+  seed: u8,
+) {
+  set_time_limit(120s)
+  var written = json.decode<plan.House>(cottage_json)
+  written.tolerance_percent = tolerance
+  written.modes.push(plan.Mode { name: "Night", percent: 60 })
+  home = House.parse(json.encode_deep(written))
+
+  rooms = home.systems.flat_map(system => system.rooms)
+  var faults = List<(Str, FaultKind)>()
+  for at, room in rooms {
+    if are_touchy[at] { faults.push((room.name, :touchy)) }
+  }
+
+  pace = Pace.start(1)
+  with Rig = simulated(home, faults, pace, seed) {
+    _ = visits.balance(home, max_rounds, pace, round => {
+      for room in round.home.systems.flat_map(system => system.rooms) {
+        // An abandoned system only goes back to its best settings.
+        attempt = round.run.attempts[room.system]
+        if attempt.abandoned is not none { continue }
+        earlier = attempt.history.rounds[..round.run.rounds - 1]
+        previous = earlier.last() else continue
+        sent_to = attempt.history.latest().commanded.steps[room.index]
+        expect (sent_to - previous.reached.steps[room.index]).abs()
+          <= furthest_move(room, earlier, tolerance)
+      }
+    })
   }
 }

@@ -97,6 +97,51 @@ pub fn History.reversals(self, system: System, room: Room) -> Int {
 // One reversal is just an overshoot.
 pub fn History.has_swung(self, system: System, room: Room) -> Bool { @reversals(system, room) >= 2 }
 
+// Whether a round had a room LOW or HIGH. One with no readings had neither.
+spec fn History.side(self, system: System, room: Room, number: Int) -> Level {
+  if @rounds.get(number) is some(round)
+      and round.readings is :steady(flows)
+      and flows.get(room.index) is some(flow)
+      and not judging.is_within(flow, room.target, system.tolerance) {
+    if judging.is_low(flow, room.target, system.tolerance) { :low } else { :high }
+  } else {
+    :ok
+  }
+}
+
+// Whether a round had a room off target, on the other side from the last round that did.
+spec fn History.is_crossing(self, system: System, room: Room, number: Int) -> Bool {
+  @side(system, room, number) != :ok and any earlier in 0..number {
+    @side(system, room, earlier) != :ok
+      and @side(system, room, earlier) != @side(system, room, number)
+      and every between in earlier + 1..number { @side(system, room, between) == :ok }
+  }
+}
+
+spec fn History.step_in(self, room: Room, number: Int) -> Int {
+  round = @rounds.get(number) else return 0
+  round.reached.steps.get(room.index) else 0
+}
+
+// Whether a room's valve may be corrected by this many steps. From the room's second crossing on,
+// that's one step, or up to half of some move between its last two crossings.
+spec fn History.allows_move(self, system: System, room: Room, distance: Int) -> Bool {
+  crossings = range_list(0, @rounds.size).filter(number => @is_crossing(system, room, number))
+  crossings.size < 2
+    or distance <= 1
+    or any number in crossings[crossings.size - 2]..crossings[crossings.size - 1] {
+      2 * distance <= (@step_in(room, number + 1) - @step_in(room, number)).abs()
+    }
+}
+
+// Whether some settings are within every swinging room's limit, from the latest round's.
+pub spec fn History.fits_swings(self, system: System, settings: Settings) -> Bool {
+  every at, room in system.rooms {
+    settings.steps.get(at) is some(step)
+      and @allows_move(system, room, (step - @step_in(room, @rounds.size - 1)).abs())
+  }
+}
+
 // Whether some settings have every held valve at its step, apart from any that has stuck.
 pub spec fn History.fits_holds(self, system: System, settings: Settings) -> Bool {
   every at, room in system.rooms {
