@@ -16,6 +16,7 @@ None.
 10. Unless it sticks, a held valve is at the step that I chose in every round of the visit.
 11. Holding a valve never excuses its room from its target.
 12. Without `--hold`, no valve is held.
+13. From a room's second crossing on, a correction moves its valve at most half as far as its largest move between the room's last two crossings, rounded down, or else one step. That covers the full correction too, but not going back to the best settings or to Normal.
 
 ## Other rules
 - Readings, best settings, swings and reasons belong to one mode. The rules below apply to each mode by itself, except that a motor that sticks in one is stuck in all that follow.
@@ -38,7 +39,8 @@ None.
 - A motor that gets no closer for 10 seconds is no longer waited for. A valve or fan that still hasn't arrived when the readings end is stuck for the rest of the run, and corrections leave it where it is. Its last command isn't taken back, so one that was only very late could still move after the run.
 - A stuck valve or fan doesn't stop the house from being balanced if every room is within tolerance. The sheet still names it.
 - Corrections aim for the slowest fan that puts every room within a third of the tolerance. If they can't put every room within tolerance, they aim for the best settings, so a valve that's stuck nearly shut can leave other rooms HIGH, and a coarse valve is opened past its nearest step if that saves a point.
-- A room has swung once it has crossed from too high to too low, or back, twice. Its corrections then shrink with each crossing, and at the sixth its system is abandoned. Once a valve is known to be stuck, none of its room's crossings count, even the earlier ones. A valve that was never sent anywhere else can't be known to be stuck, so it's treated as one that works.
+- A room has swung once it has crossed from too high to too low, or back, twice. Its corrections then aim at a smaller share of its error with each crossing, within the limit of rule 13, and at the sixth its system is abandoned. Once a valve is known to be stuck, none of its room's crossings count, even the earlier ones. A valve that was never sent anywhere else can't be known to be stuck, so it's treated as one that works.
+- A crossing is in the round that first finds the room on the other side. The moves between two crossings include the one that led to the later crossing, and any return to the best settings, but none that another mode made. If the valve didn't move between them, it may go one step at a time.
 - Settings that have missed twice aren't tried again. If an eased correction leads back to them, the full one is made, and if that does too, the system is abandoned.
 - A system keeps the first reason that it's given for being abandoned, until the house goes back to Normal. One that's abandoned for swinging keeps that reason if the valve sticks later, so the sheet may then name no room that swung. Unsteady readings come before an interruption or the last round. When the corrections run out of settings to try, it's put down to swinging if any room that's off target has swung.
 - Each room has one valve. Room names must differ across the house, and so must system names and mode names, whatever their case.

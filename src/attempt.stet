@@ -171,6 +171,7 @@ fn decide(system: System, past: History, stop: Reason?) -> Decision {
     handling = system.rooms.map(room => Handling {
       is_fixed: past.is_stuck(room.index) or room.is_held(),
       gain: if may_ease { gain(reversals[room.index]) } else { 1.0 },
+      max_move: past.max_move(system, room),
     })
 
     proposed = correcting.propose(system, latest.reached, flows, handling, past.is_fan_stuck())

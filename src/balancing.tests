@@ -57,7 +57,8 @@ test "a touchy valve's swings are calmed, or else given up on" {
   calmed = run_on(cottage(), [("Study", :touchy)], seed: 2)
   expect calmed.is_balanced(cottage())
   expect calmed.attempts[0].history.has_swung(supply, supply.rooms[1])
-  expect reasons(run_on(cottage(), [("Study", :touchy)], seed: 0)) == [:swinging, none]
+  expect run_on(cottage(), [("Study", :touchy)], seed: 0).is_balanced(cottage())
+  expect reasons(run_on(cottage(), [("Study", :touchy)], seed: 83)) == [:swinging, none]
 }
 
 test "a sound house isn't given up on because its eased correction changes nothing" {

@@ -1,7 +1,7 @@
 // Proposes the next settings. The plan's duct tree says how a change in one room affects the
 // others, and the latest readings say how far each room is from what the plan predicts.
 import ./airflow { Network, opening }
-import ./house { System }
+import ./house { Room, System }
 import ./judging
 import ./plan { Flow, Step }
 import ./settings { Settings }
@@ -10,9 +10,19 @@ const refinements = 40
 const margin = 3         // Aim for a third of the tolerance, since a prediction is never exact.
 const least_flow = 0.05  // A reading of 0.0 only means less than this.
 
-// How to treat a room. A valve that's stuck or held is fixed, and `gain` is the share of the room's
-// error to correct.
-pub data Handling { is_fixed: Bool = false, gain: F64 = 1.0 }
+// How to treat a room. A valve that's stuck or held is fixed, `gain` is the share of the room's
+// error to correct, and `max_move` is how many steps its valve may go.
+pub data Handling { is_fixed: Bool = false, gain: F64 = 1.0, max_move: Size? = none }
+
+// The steps that one correction may choose from for a valve. The search stays within them, so that
+// the fan and the other valves are chosen to suit a valve that can't go as far as it needs to.
+data Travel { lowest: Step, highest: Step }
+
+fn Travel.new(room: Room, step: Step, handling: Handling) -> Travel {
+  if handling.is_fixed { return Travel { lowest: step, highest: step } }
+  limit = handling.max_move else return Travel { lowest: room.min_step, highest: room.max_step }
+  Travel { lowest: max(step - limit, room.min_step), highest: min(step + limit, room.max_step) }
+}
 
 // A room is expected to get its flow in `network`, times its scale.
 type Forecast { system: read System, network: Network, scales: List<F64> }
@@ -26,11 +36,20 @@ pub fn propose(
   handling: [Handling],
   is_fan_stuck: Bool = false,
 ) -> Settings {
+  require current.steps.size == system.rooms.size
   claim every at in 0..system.rooms.size {
     if handling[at].is_fixed { result.steps.get(at) == current.steps.get(at) }
   }
 
+  claim result.steps.size == system.rooms.size
+  claim every at in 0..system.rooms.size {
+    if handling[at].max_move is some(limit) {
+      (result.steps[at] - current.steps[at]).abs() <= limit
+    }
+  }
+
   forecast = Forecast(system, current, flows, handling)
+  travels = system.rooms.map(room => Travel(room, current.steps[room.index], handling[room.index]))
   var best = current, best_rank = rank(system, forecast.flows(current))
   var ideal = openings(system, current)
   (slowest, fastest) = if is_fan_stuck {
@@ -40,10 +59,10 @@ pub fn propose(
   }
 
   for speed in slowest..=fastest {
-    for _ in 0..refinements { forecast.refine(speed, edit ideal, handling) }
-    steps = system.rooms.map(room => {
+    for _ in 0..refinements { forecast.refine(speed, edit ideal, travels) }
+    steps: List<Step> = system.rooms.map(room => {
       at = room.index
-      if handling[at].is_fixed { current.steps[at] } else { airflow.nearest_step(room, ideal[at]) }
+      airflow.nearest_step(room, ideal[at]).clamp(travels[at].lowest, travels[at].highest)
     })
 
     // The nearest step can leave a room LOW, so wider ones are tried too. Each takes air from the
@@ -58,7 +77,7 @@ pub fn propose(
         best_rank = candidate_rank
       }
 
-      if not widen_low_rooms(system, edit candidate.steps, expected, handling) { break }
+      if not widen_low_rooms(system, edit candidate.steps, expected, travels) { break }
     }
   }
 
@@ -66,15 +85,10 @@ pub fn propose(
 }
 
 // Opens each LOW room's valve by a step, if it can, and returns whether any could be.
-fn widen_low_rooms(
-  system: System,
-  edit steps: [Step],
-  flows: [Flow],
-  handling: [Handling],
-) -> Bool {
+fn widen_low_rooms(system: System, edit steps: [Step], flows: [Flow], travels: [Travel]) -> Bool {
   var has_widened = false
   for at, room in system.rooms {
-    if handling[at].is_fixed or steps[at] >= room.max_step { continue }
+    if steps[at] >= travels[at].highest { continue }
     if judging.level(flows[at], room.target, system.tolerance) == :low {
       steps[at] += 1
       has_widened = true
@@ -127,13 +141,13 @@ fn Forecast.flows(self, settings: Settings) -> List<Flow> {
   })
 }
 
-// Opens each free valve in proportion to what its room lacks, as far as its limits allow. That
-// takes air from the other rooms, so it has to be repeated.
-fn Forecast.refine(self, speed: Int, edit ideal: [F64], handling: [Handling]) {
+// Opens each valve in proportion to what its room lacks, as far as its travel allows. That takes
+// air from the other rooms, so it has to be repeated.
+fn Forecast.refine(self, speed: Int, edit ideal: [F64], travels: [Travel]) {
   planned = @network.flows(speed, ideal)
   for at, room in @system.rooms {
-    if handling[at].is_fixed { continue }
+    Travel { lowest, highest } = travels[at]
     wanted = ideal[at] * F64(room.target) / (planned[at] * @scales[at])
-    ideal[at] = wanted.clamp(opening(room, room.min_step), opening(room, room.max_step))
+    ideal[at] = wanted.clamp(opening(room, lowest), opening(room, highest))
   }
 }

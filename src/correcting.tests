@@ -50,6 +50,13 @@ test "a lower gain makes a smaller correction" {
   expect corrected(supply).steps[1] < corrected(supply, Handling { gain: 0.5 }).steps[1] < 50
 }
 
+test "the other rooms are balanced around a valve that may only go part of the way" {
+  supply = cottage().systems[0]
+  settings = corrected(supply, Handling { max_move: 5 })
+  expect settings.steps[1] == 45
+  expect judging.rooms_off_target(supply, exact_flows(supply, settings)) == [1]
+}
+
 test "rooms that read zero get a faster fan" {
   for speed in [1, 20, 50] {
     current = Settings { ..wide_open(), speed }

@@ -83,19 +83,51 @@ pub fn History.reversals(self, system: System, room: Room) -> Int {
   claim if @is_stuck(room.index) or room.held_step is not none { result == 0 }
 
   if @is_stuck(room.index) or room.is_held() { return 0 }
-  var misses = List<Level>()
-  for round in @rounds {
+  @crossings(system, room).size
+}
+
+// The rounds that had a room off target, on the other side from the last round that did.
+fn History.crossings(self, system: System, room: Room) -> List<Int> {
+  claim result == range_list(0, @rounds.size).filter(number => @is_crossing(system, room, number))
+
+  var crossings = List<Int>(), last_miss: Level? = none
+  spec var missed_in = -1
+  for number, round in @rounds {
+    invariant crossings == range_list(0, number).filter(each => @is_crossing(system, room, each))
+    invariant -1 <= missed_in < number and @side(system, room, missed_in) == (last_miss else :ok)
+    invariant last_miss != :ok and (last_miss is none) == (missed_in == -1)
+    invariant every since in missed_in + 1..number { @side(system, room, since) == :ok }
+
     :steady(flows) = round.readings else continue
     level = judging.level(flows[room.index], room.target, system.tolerance)
-    if level != :ok { misses.push(level) }
+    if level == :ok { continue }
+    if last_miss is some(before) and before != level { crossings.push(number) }
+    last_miss = level
+    spec missed_in = number
   }
 
-  misses.dedup()
-  max(misses.size - 1, 0)
+  crossings
 }
 
 // One reversal is just an overshoot.
 pub fn History.has_swung(self, system: System, room: Room) -> Bool { @reversals(system, room) >= 2 }
+
+// How many steps a correction may move a room's valve, or none if it hasn't crossed twice.
+pub fn History.max_move(self, system: System, room: Room) -> Size? {
+  claim every distance: Int {
+    @allows_move(system, room, distance) == (distance <= (result else distance))
+  }
+
+  [.., earlier, later] = @crossings(system, room) else return none
+  var largest = 0
+  for number in earlier..later {
+    from = @rounds[number].reached.steps[room.index]
+    to = @rounds[number + 1].reached.steps[room.index]
+    largest = max(largest, (to - from).abs())
+  }
+
+  max(largest / 2, 1)
+}
 
 // Whether a round had a room LOW or HIGH. One with no readings had neither.
 spec fn History.side(self, system: System, room: Room, number: Int) -> Level {

@@ -1,4 +1,4 @@
-import ./plan { Flow }
+import ./plan { Flow, Step }
 import ./samples { bathroom_round, cottage }
 
 fn best_step(rounds: [Measurement]) -> Int? {
@@ -52,6 +52,23 @@ test reversals_in {
   [51, 49, 51, 49] => 0
   [70, 40]         => 1
   [70, 40, 50, 60] => 2
+}
+
+// The bathroom's limit, after rounds with these steps and flows. Its target is 50.
+fn max_move_after(rounds: [(Step, Flow?)]) -> Size? {
+  extract = cottage().systems[1]
+  history = History { rounds: rounds.map(((step, flow)) => bathroom_round(step, step, flow)) }
+  history.max_move(extract, extract.rooms[1])
+}
+
+test max_move_after {
+  [(50, 70), (20, 30)]                               => none
+  [(50, 70), (20, 30), (31, 60)]                     => 5
+  [(50, 70), (20, 30), (28, 50), (31, 60)]           => 4
+  [(50, 70), (20, 30), (34, none), (31, 60)]         => 7
+  [(50, 70), (20, 30), (31, 60), (50, 70)]           => 5
+  [(50, 70), (20, 30), (31, 60), (26, 55), (25, 45)] => 2
+  [(50, 70), (20, 30), (20, 60)]                     => 1
 }
 
 test "a motor that stuck in another mode is stuck here, and its room hasn't swung" {
