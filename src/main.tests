@@ -697,3 +697,83 @@ test "the cottage is balanced though a touchy valve makes its room swing" with s
   options = each(`--touchy "Living room" --seed 109`, "--touchy Utility --seed 2")
   with_tool(() => { expect run_command("cottage.json {options}").exit_code == 0 })
 }
+
+test "the fan slows down for the other rooms, though a shut room then gets less" with scenarios {
+  with_tool(() => {
+    systems = bedroom_json(speeds: (8, 12, 11), bedroom: 20.2, store: 6, min_step: 0)
+    ended = run_flat(systems, "", "--rounds 2 --hold Store=0")
+    expect ended.exit_code == 1 and ended.stdout == """
+      Flat: NOT BALANCED after 2 rounds
+
+      Supply: fan at 8%, tolerance ±5%
+      Room     Target m³/h  Flow m³/h   Error  Valve  Result  Notes
+      Bedroom         20.2       20.2    0.0%  50/50  ok
+      Store            6.0        0.4  -93.4%    0/4  LOW     held
+      Abandoned, because the rounds ran out.
+      Left at the best measured settings that can still be reached.
+
+      """
+  })
+}
+
+test "a shut room gets its air in a mode where every room can, and only there" with scenarios {
+  with_tool(() => {
+    systems = bedroom_json(speeds: (8, 12, 8), bedroom: 27.7, store: 9.8, min_step: 1)
+    modes = `{"name": "Night", "targets": {"Bedroom": 18.5}}`
+    ended = run_flat(systems, modes, "--rounds 2 --hold Store=1")
+    expect ended.exit_code == 1 and ended.stdout == """
+      Flat: NOT BALANCED after 5 rounds
+
+      Mode Normal: balanced
+
+      Supply: fan at 12%, tolerance ±5%
+      Room     Target m³/h  Flow m³/h  Error  Valve  Result  Notes
+      Bedroom         27.7       27.7   0.0%  50/50  ok
+      Store            9.8        9.8   0.0%    1/4  ok      held
+
+      Mode Night: NOT BALANCED
+
+      Supply: fan at 8%, tolerance ±5%
+      Room     Target m³/h  Flow m³/h   Error  Valve  Result  Notes
+      Bedroom         18.5       18.5    0.0%  50/50  ok
+      Store            9.8        6.5  -33.7%    1/4  LOW     held
+      Abandoned, because the rounds ran out.
+
+      """
+  })
+}
+
+test "a valve that's held above its minimum step still drives the fan" with scenarios {
+  with_tool(() => {
+    systems = bedroom_json(speeds: (8, 12, 8), bedroom: 18.5, store: 9.8, min_step: 0)
+    ended = run_flat(systems, "", "--rounds 2 --hold Store=1")
+    expect ended.exit_code == 1 and ended.stdout == """
+      Flat: NOT BALANCED after 2 rounds
+
+      Supply: fan at 12%, tolerance ±5%
+      Room     Target m³/h  Flow m³/h   Error  Valve  Result  Notes
+      Bedroom         18.5       27.7  +49.8%  50/50  HIGH    at its minimum step
+      Store            9.8        9.8    0.0%    1/4  ok      held
+      Abandoned, because the rounds ran out.
+      Left at the best measured settings that can still be reached.
+
+      """
+  })
+}
+
+fn extract_speeds(printed: Str) -> List<Int> {
+  printed.lines()
+    .filter_map(line => (try line.strip_prefix("Extract: fan at ")).cut('%').0.to_int())
+}
+
+test "shutting a room leaves only that room out, and speeds no fan up" with scenarios {
+  with_tool(() => {
+    shut = run_command("cottage-modes.json --hold Utility=4")
+    missed = shut.stdout.lines().filter(line => line.contains(" LOW") or line.contains(" HIGH"))
+    expect missed.size == 3 and missed.all(line => line.starts_with("Utility"))
+    expect shut.exit_code == 1 and verdicts(shut.stdout).all(line => line.contains("NOT BALANCED"))
+
+    usual = extract_speeds(run_command("cottage-modes.json").stdout)
+    for mode in 0..3 { expect extract_speeds(shut.stdout)[mode] <= usual[mode] }
+  })
+}

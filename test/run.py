@@ -62,6 +62,12 @@ def test_large_building_with_every_valve_held():
     assert [row[5] for row in rows] == [f"{step}/50" for step in steps.values()], errors
 
 
+def test_one_closed_valve_spoils_no_other_room():
+    process = start(large_building(10, 20), "--speedup", "1000000", "--hold", "Room 0.0=0")
+    sheet, _ = process.communicate()
+    assert process.returncode == 1 and sheet.count("  ok") == 199, sheet
+
+
 def test_many_modes():
     modes = [{"name": f"M{n}", "percent": 60 + n * 37 % 50} for n in range(500)]
     code, sheet, errors = run([system("Supply", [room("A", 60), room("B", 50)])], modes=modes)
@@ -118,6 +124,7 @@ def test_signal():
 test_large_building()
 test_large_building_with_modes()
 test_large_building_with_every_valve_held()
+test_one_closed_valve_spoils_no_other_room()
 test_many_modes()
 test_touchy_valves_seldom_spoil_the_cottage()
 test_speed_changes_nothing()
