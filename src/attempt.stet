@@ -47,8 +47,8 @@ pub spec fn Attempt.may_be_left(self, system: System) -> Bool {
   if @history.best(system) is some(best) { best.reached == latest.reached } else { true }
 }
 
-// If any settings that can still be reached left no room LOW, a system is left at settings that did
-// too, unless it has used up its returns.
+// If any settings that can still be reached left no room short, a system is left at settings that
+// did too, unless it has used up its returns.
 pub proof fn no_room_is_starved(attempt: Attempt, system: System, reachable: Measurement) {
   spec past = attempt.history
 
@@ -64,7 +64,7 @@ pub proof fn no_room_is_starved(attempt: Attempt, system: System, reachable: Mea
 }
 
 spec fn has_enough_air(system: System, round: Measurement) -> Bool {
-  round.readings is :steady(flows) and not judging.has_low_room(system, flows)
+  round.readings is :steady(flows) and not judging.has_short_room(system, flows)
 }
 
 // Whether a reason for giving up is true just after a system's latest round, given what has stopped

@@ -3,7 +3,7 @@ import sim
 import ./house { Room }
 import ./plan { Flow, Speed }
 import ./rig { Rig }
-import ./samples { cottage, cottage_json, cottage_with, cottage_with_modes, simulated }
+import ./samples { cottage, cottage_json, cottage_with, cottage_with_modes, holding, simulated }
 import ./settings { Motor }
 import ./simulator { FaultKind }
 import ./unreliable { Breakdown, Position, UnreliableRig, true_flows }
@@ -529,4 +529,17 @@ test "no correction moves a swinging room's valve past its limit, in any mode" (
       }
     })
   }
+}
+
+test "whichever room is shut, the others are put right, however the cottage was built" (seed: u8) {
+  shut = cottage().room(each("Living room", "Study", "Main bedroom", "Kitchen", "Utility"))
+  home = holding(cottage(), ["{shut.name}={shut.min_step}"])
+  run = run_on(home, seed: seed)
+  left = run.attempts[shut.system].history.latest()
+  expect left.readings is :steady(flows)
+    and judging.rooms_off_target(home.systems[shut.system], flows) == [shut.index]
+  expect not run.is_balanced(home)
+
+  usual = run_on(cottage(), seed: seed).attempts[shut.system].history.latest()
+  expect left.reached.speed <= usual.reached.speed
 }

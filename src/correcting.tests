@@ -1,3 +1,5 @@
+import json
+import ./house { House }
 import ./samples { cottage, cottage_with, exact_flows }
 
 fn wide_open() -> Settings { Settings { speed: 50, steps: [50, 50, 50, 50] } }
@@ -62,5 +64,70 @@ test "rooms that read zero get a faster fan" {
     current = Settings { ..wide_open(), speed }
     settings = propose(cottage().systems[0], current, [0, 0, 0, 0], [Handling {}; 4])
     expect settings.steps == current.steps and settings.speed > speed
+  }
+}
+
+type ShutStep = Int where 10 <= it <= 49
+type Demand = Int where 92 <= it <= 108
+type WorkingSpeed = Int where 30 <= it <= 60
+
+// A room that's shut at a step, or else always fully open. Its target is `demand` percent of what
+// it gets at some speed, or twice that if it's shut and `is_starved`.
+data FixedRoom { shut_at: ShutStep?, demand: Demand, is_starved: Bool }
+
+fn fixed_system(rooms: [FixedRoom], targets: [Flow]) -> System {
+  ducts = List.filled_by(rooms.size, at => plan.Duct {
+    length: 5.0,
+    diameter: 75,
+    room: plan.Room {
+      name: "{at}",
+      target: targets[at],
+      min_step: rooms[at].shut_at else 50,
+      start_step: none,
+    },
+  })
+
+  fan = plan.Fan { max_pressure: 300, max_flow: 400 }
+  written = plan.House { name: "Fixed", systems: [plan.System { name: "Supply", fan, ducts }] }
+  var home = House.parse(json.encode_deep(written))
+  for at, room in rooms {
+    if room.shut_at is some(step) { home.hold("{at}={step}") }
+  }
+
+  home.systems[0]
+}
+
+test "the fan puts every room right, or else is the slowest that suits those that aren't shut" (
+  rooms: [FixedRoom; 3],
+  speed: WorkingSpeed,
+) {
+  current = Settings { speed, steps: rooms.map(room => Step(room.shut_at else 50)) }
+  flows = exact_flows(fixed_system(rooms, [10, 10, 10]), current)
+  system = fixed_system(rooms, List.filled_by(3, at => {
+    times = if rooms[at].is_starved and rooms[at].shut_at is not none { 2 } else { 1 }
+    Flow.units(flows[at].units * rooms[at].demand * times / 100)
+  }))
+
+  // No valve can move, so every choice can be tried.
+  handling = system.rooms.map(room => Handling { is_fixed: room.is_held() })
+  forecast = Forecast(system, current, flows, handling)
+  var all_right = List<Int>(), others_right = List<Int>(), with_margin = List<Int>()
+  for choice in 1..=100 {
+    expected = forecast.flows(Settings { ..current, speed: choice })
+    errors = system.rooms.map(room => expected[room.index] - room.target)
+    missed = system.rooms.filter(room => errors[room.index].abs() * 20 > room.target)
+    if missed.is_empty() { all_right.push(choice) }
+    if missed.any(room => not room.is_held() or errors[room.index] > 0) { continue }
+    others_right.push(choice)
+    if system.rooms.all(room => room.is_held() or errors[room.index].abs() * 60 <= room.target) {
+      with_margin.push(choice)
+    }
+  }
+
+  chosen = propose(system, current, flows, handling).speed
+  if not all_right.is_empty() {
+    expect all_right.has(chosen)
+  } else if (with_margin.first() else others_right.first()) is some(slowest) {
+    expect chosen == slowest
   }
 }

@@ -1,5 +1,5 @@
 // How close readings are to the targets.
-import ./house { House, System }
+import ./house { House, Room, System }
 import ./measuring { Measurement }
 import ./plan { Flow, Target, Tolerance }
 
@@ -70,40 +70,60 @@ pub fn is_balanced(home: House, round: [Measurement]) -> Bool {
   true
 }
 
-pub spec fn has_low_room(system: System, flows: [Flow]) -> Bool {
+// Whether a room is LOW with its valve held at its minimum step, and that isn't fully open.
+spec fn is_shut_and_low(flow: Flow, room: Room, tolerance: Tolerance) -> Bool {
+  room.held_step is some(step)
+    and step == room.min_step
+    and step != room.max_step
+    and is_low(flow, room.target, tolerance)
+}
+
+spec fn is_short(flow: Flow, room: Room, tolerance: Tolerance) -> Bool {
+  is_low(flow, room.target, tolerance) and not is_shut_and_low(flow, room, tolerance)
+}
+
+pub spec fn has_short_room(system: System, flows: [Flow]) -> Bool {
   any at in 0..min(flows.size, system.rooms.size) {
-    is_low(flows[at], system.rooms[at].target, system.tolerance)
+    is_short(flows[at], system.rooms[at], system.tolerance)
   }
 }
 
-// A LOW room gets a point for every tenth of its target that it lacks, or part of a tenth.
-spec fn points(flow: Flow, target: Target, tolerance: Tolerance) -> Int {
-  whole_tenths_received = (flow.units * 10).floor_div(target.units)
-  if is_low(flow, target, tolerance) { 10 - whole_tenths_received } else { 0 }
+// A short room gets a point for every tenth of its target that it lacks, or part of a tenth.
+spec fn points(flow: Flow, room: Room, tolerance: Tolerance) -> Int {
+  whole_tenths_received = (flow.units * 10).floor_div(room.target.units)
+  if is_short(flow, room, tolerance) { 10 - whole_tenths_received } else { 0 }
 }
 
 fn shortage_points(flow: Flow, target: Target, tolerance: Tolerance) -> Int {
-  claim result == points(flow, target, tolerance)
+  claim every room: Room {
+    if room.target == target and not is_shut_and_low(flow, room, tolerance) {
+      result == points(flow, room, tolerance)
+    }
+  }
 
   if level(flow, target, tolerance) != :low { return 0 }
   ((target - flow).units * 10).ceil_div(target.units)
 }
 
-// A room's error either way, in millionths of its target, rounded down.
-spec fn error(flow: Flow, target: Target) -> Int {
-  max(flow.units - target.units, target.units - flow.units) * 1_000_000 / target.units
+// A room's error either way, in millionths of its target, rounded down. A shut room has none while
+// it's LOW.
+spec fn error(flow: Flow, room: Room, tolerance: Tolerance) -> Int {
+  if is_shut_and_low(flow, room, tolerance) { return 0 }
+  target = room.target.units
+  max(flow.units - target, target - flow.units) * 1_000_000 / target
 }
 
 // Lower is better: first the rooms' points for lacking air, then the number of rooms out of
-// tolerance, and then the sum of all the rooms' errors, each in millionths of its target.
+// tolerance, and then the sum of the rooms' errors, each in millionths of its target.
 pub fn score(system: System, flows: [Flow]) -> (Int, Int, Int) {
   require flows.size == system.rooms.size
-  claim result.0 == range_list(0, flows.size)
-    .sum(at => { points(flows[at], system.rooms[at].target, system.tolerance) })
+  claim result.0
+    == range_list(0, flows.size).sum(at => points(flows[at], system.rooms[at], system.tolerance))
 
-  claim result.0 >= 0 and (result.0 > 0) == has_low_room(system, flows)
+  claim result.0 >= 0 and (result.0 > 0) == has_short_room(system, flows)
   claim result.1 == count_out_of_tolerance(system, flows)
-  claim result.2 == range_list(0, flows.size).sum(at => error(flows[at], system.rooms[at].target))
+  claim result.2
+    == range_list(0, flows.size).sum(at => error(flows[at], system.rooms[at], system.tolerance))
 
   total_points =
     system.rooms.sum(room => shortage_points(flows[room.index], room.target, system.tolerance))
@@ -122,14 +142,32 @@ pub proof fn on_target_scores_best(system: System, good: [Flow], bad: [Flow]) {
   claim score(system, good) < score(system, bad)
 }
 
-// Nor does it prefer readings that leave a room LOW to any that don't, however HIGH those are.
-pub proof fn no_low_room_scores_better(system: System, enough: [Flow], short: [Flow]) {
+// Nor does it prefer readings that leave a room short to any that don't, however HIGH those are.
+pub proof fn no_short_room_scores_better(system: System, enough: [Flow], short: [Flow]) {
   require enough.size == system.rooms.size and short.size == system.rooms.size
-  require not has_low_room(system, enough) and has_low_room(system, short)
+  require not has_short_room(system, enough) and has_short_room(system, short)
   claim score(system, enough) < score(system, short)
 }
 
-// Nor readings in which no room is any closer to its target, and no LOW room has more air.
+// Nor readings that put another room out of tolerance, for the sake of shut rooms that stay LOW.
+pub proof fn no_room_is_spoiled_for_a_shut_one(system: System, quiet: [Flow], forced: [Flow]) {
+  require quiet.size == system.rooms.size and forced.size == system.rooms.size
+  require every at, room in system.rooms {
+    is_within(quiet[at], room.target, system.tolerance)
+      or (is_shut_and_low(quiet[at], room, system.tolerance)
+        and is_low(forced[at], room.target, system.tolerance))
+  }
+
+  require any at, room in system.rooms {
+    is_within(quiet[at], room.target, system.tolerance)
+      and not is_within(forced[at], room.target, system.tolerance)
+  }
+
+  claim score(system, quiet) < score(system, forced)
+}
+
+// Nor readings in which no room is any closer to its target, and no LOW room has more air, unless a
+// shut room has gone from HIGH to LOW.
 pub proof fn closer_never_scores_worse(system: System, near: [Flow], far: [Flow]) {
   require near.size == system.rooms.size and far.size == system.rooms.size
   require every at, room in system.rooms {
@@ -138,6 +176,13 @@ pub proof fn closer_never_scores_worse(system: System, near: [Flow], far: [Flow]
 
   require every at, room in system.rooms {
     if is_low(near[at], room.target, system.tolerance) { far[at] <= near[at] }
+  }
+
+  require every at, room in system.rooms {
+    if is_shut_and_low(far[at], room, system.tolerance) {
+      is_low(near[at], room.target, system.tolerance)
+        or is_within(near[at], room.target, system.tolerance)
+    }
   }
 
   claim score(system, near) <= score(system, far)
@@ -151,13 +196,13 @@ pub proof fn closer_never_scores_worse(system: System, near: [Flow], far: [Flow]
 
   sum_le(
     range_list(0, near.size),
-    at => points(near[at], system.rooms[at].target, system.tolerance),
-    at => points(far[at], system.rooms[at].target, system.tolerance),
+    at => points(near[at], system.rooms[at], system.tolerance),
+    at => points(far[at], system.rooms[at], system.tolerance),
   )
 
   sum_le(
     range_list(0, near.size),
-    at => error(near[at], system.rooms[at].target),
-    at => error(far[at], system.rooms[at].target),
+    at => error(near[at], system.rooms[at], system.tolerance),
+    at => error(far[at], system.rooms[at], system.tolerance),
   )
 }
