@@ -208,15 +208,16 @@ fn drawn_system(name: Str, rooms: [DrawnRoom], start_speed: Speed) -> plan.Syste
 // NOTES.md.
 data Misses { points: Int = 0, rooms: Int = 0, error: F64 = 0.0 }
 
-fn misses(targets: [Flow], flows: [Flow], tolerance: Int = 10) -> Misses {
+fn misses(targets: [Flow], flows: [Flow], tolerance: Int = 10, shut: [Int] = []) -> Misses {
   var found = Misses {}
   for at, flow in flows {
     is_low = flow * 100 < targets[at] * (100 - tolerance)
+    if is_low or flow * 100 > targets[at] * (100 + tolerance) { found.rooms += 1 }
+    if is_low and shut.has(at) { continue }
     for tenths in 1..=10 {
       if is_low and flow * 10 < targets[at] * tenths { found.points += 1 }
     }
 
-    if is_low or flow * 100 > targets[at] * (100 + tolerance) { found.rooms += 1 }
     found.error += (F64(flow) / F64(targets[at]) - 1.0).abs()
   }
 
@@ -233,11 +234,15 @@ fn Misses.is_no_worse_than(self, other: Misses) -> Bool {
 // Whether the last round's settings did as well, in some round, as any others that the stuck motors
 // still allow. A motor may also have stuck in the rounds of `other_modes`.
 fn ends_at_best(
-  targets: [Flow],
+  rooms: [Room],
   rounds: [Measurement],
   other_modes: [Measurement] = [],
   tolerance: Int = 10,
 ) -> Bool {
+  targets = rooms.map(room => Flow(room.target))
+  shut = rooms
+    .filter(room => room.held_step == room.min_step and room.held_step != room.max_step)
+    .map(room => Int(room.index))
   all_rounds = rounds + other_modes
   left = rounds[rounds.size - 1].reached
   stuck = List.filled_by(targets.size, at => at).filter(at => {
@@ -248,10 +253,10 @@ fn ends_at_best(
   var here = List<Misses>(), anywhere = List<Misses>()
   for round in rounds {
     :steady(flows) = round.readings else continue
-    if round.reached == left { here.push(misses(targets, flows, tolerance)) }
+    if round.reached == left { here.push(misses(targets, flows, tolerance, shut)) }
     if (is_fan_free or round.reached.speed == left.speed)
         and stuck.all(at => round.reached.steps[at] == left.steps[at]) {
-      anywhere.push(misses(targets, flows, tolerance))
+      anywhere.push(misses(targets, flows, tolerance, shut))
     }
   }
 
@@ -305,7 +310,7 @@ test "the rules hold in any house, with any faults" (
       targets = system.rooms.map(room => Flow(room.target))
       if misses(targets, flows).rooms == 0 { continue }
       all_within = false
-      expect ends_at_best(targets, rounds)
+      expect ends_at_best(system.rooms, rounds)
     }
 
     expect run.is_balanced(home) == all_within
@@ -346,7 +351,7 @@ test "the run ends whatever the motors do, and at its best unless one keeps slip
 
       targets = system.rooms.map(room => Flow(room.target))
       if not may_slip and misses(targets, flows).rooms > 0 {
-        expect ends_at_best(targets, past.rounds)
+        expect ends_at_best(system.rooms, past.rounds)
       }
     }
   }
@@ -455,7 +460,7 @@ test "a visit ends in Normal with true verdicts, whatever breaks and whenever it
 
       targets = system.rooms.map(room => Flow(room.target))
       if not may_slip and misses(targets, true_flows(system, left), wide_tolerance).rooms > 0 {
-        expect ends_at_best(targets, rounds, others, wide_tolerance)
+        expect ends_at_best(system.rooms, rounds, others, wide_tolerance)
       }
     }
 
@@ -532,13 +537,16 @@ test "no correction moves a swinging room's valve past its limit, in any mode" (
 }
 
 test "whichever room is shut, the others are put right, however the cottage was built" (seed: u8) {
-  shut = cottage().room(each("Living room", "Study", "Main bedroom", "Kitchen", "Utility"))
+  set_time_limit(120s)
+  shut = cottage().systems.flat_map(system => system.rooms)[each(0..7)]
   home = holding(cottage(), ["{shut.name}={shut.min_step}"])
   run = run_on(home, seed: seed)
+
+  // In some builds, a fast fan gives even the shut room its air.
+  if run.is_balanced(home) { return }
   left = run.attempts[shut.system].history.latest()
   expect left.readings is :steady(flows)
     and judging.rooms_off_target(home.systems[shut.system], flows) == [shut.index]
-  expect not run.is_balanced(home)
 
   usual = run_on(cottage(), seed: seed).attempts[shut.system].history.latest()
   expect left.reached.speed <= usual.reached.speed

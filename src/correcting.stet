@@ -3,7 +3,7 @@
 import ./airflow { Network, opening }
 import ./house { Room, System }
 import ./judging
-import ./plan { Flow, Step }
+import ./plan { Flow, Speed, Step }
 import ./settings { Settings }
 
 const refinements = 40
@@ -50,7 +50,7 @@ pub fn propose(
 
   forecast = Forecast(system, current, flows, handling)
   travels = system.rooms.map(room => Travel(room, current.steps[room.index], handling[room.index]))
-  var best = current, best_rank = rank(system, forecast.flows(current))
+  var best = current, best_rank = rank(system, current.speed, forecast.flows(current))
   var ideal = openings(system, current)
   (slowest, fastest) = if is_fan_stuck {
     (current.speed, current.speed)
@@ -70,8 +70,8 @@ pub fn propose(
     var candidate = Settings { speed, steps }
     for _ in 0..refinements {
       expected = forecast.flows(candidate)
-      if rooms_without_margin(system, expected) == 0 { return candidate }
-      candidate_rank = rank(system, expected)
+      if system.rooms.all(room => has_margin(system, room, expected)) { return candidate }
+      candidate_rank = rank(system, speed, expected)
       if candidate_rank < best_rank {
         best = candidate
         best_rank = candidate_rank
@@ -102,17 +102,27 @@ fn openings(system: System, settings: Settings) -> List<F64> {
   system.rooms.map(room => opening(room, settings.steps[room.index]))
 }
 
+// Lower is better. First come settings that put every room right, then those that leave only shut
+// rooms out, and LOW, and then the rest.
+//
 // Margins come before the total error. Otherwise a room that can't be put right would drag the
 // others to the edge of their tolerance, where the sensors' noise decides whether they pass.
-fn rank(system: System, flows: [Flow]) -> (Int, Int, Int, Int) {
-  (points, rooms_off_target, total_error) = judging.score(system, flows)
-  (points, rooms_off_target, rooms_without_margin(system, flows), total_error)
+fn rank(system: System, speed: Speed, flows: [Flow]) -> (Int, Int, Int, Int, Int) {
+  (points, off_target, total_error) = judging.score(system, flows)
+  low_by_choice =
+    system.rooms.count(room => judging.is_low_by_choice(flows[room.index], room, system.tolerance))
+  without_margin = system.rooms.count(room => not has_margin(system, room, flows)) - low_by_choice
+  if off_target == 0 { return (0, 0, 0, without_margin, total_error) }
+  if off_target == low_by_choice {
+    others_have_margin = system.rooms.all(room => room.is_shut() or has_margin(system, room, flows))
+    return (1, if others_have_margin { 0 } else { 1 }, speed, without_margin, total_error)
+  }
+
+  (2, points, off_target, without_margin, total_error)
 }
 
-fn rooms_without_margin(system: System, flows: [Flow]) -> Int {
-  system.rooms.count(room => {
-    (flows[room.index] - room.target).abs() * 100 * margin > room.target * system.tolerance
-  })
+fn has_margin(system: System, room: Room, flows: [Flow]) -> Bool {
+  (flows[room.index] - room.target).abs() * 100 * margin <= room.target * system.tolerance
 }
 
 fn Forecast.new(

@@ -50,6 +50,8 @@ pub type Room {
 
 pub fn Room.is_held(self) -> Bool { @held_step is not none }
 
+pub fn Room.is_shut(self) -> Bool { @held_step == @min_step and @min_step < @max_step }
+
 pub data RepeatedName { name: Text }
 
 pub RepeatedName is Shown {

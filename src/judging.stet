@@ -94,15 +94,19 @@ spec fn points(flow: Flow, room: Room, tolerance: Tolerance) -> Int {
   if is_short(flow, room, tolerance) { 10 - whole_tenths_received } else { 0 }
 }
 
-fn shortage_points(flow: Flow, target: Target, tolerance: Tolerance) -> Int {
-  claim every room: Room {
-    if room.target == target and not is_shut_and_low(flow, room, tolerance) {
-      result == points(flow, room, tolerance)
-    }
-  }
+// The installer chose that a shut room should go without air, so nothing is spent on what it lacks.
+pub fn is_low_by_choice(flow: Flow, room: Room, tolerance: Tolerance) -> Bool {
+  claim result == is_shut_and_low(flow, room, tolerance)
 
-  if level(flow, target, tolerance) != :low { return 0 }
-  ((target - flow).units * 10).ceil_div(target.units)
+  room.is_shut() and level(flow, room.target, tolerance) == :low
+}
+
+fn shortage_points(flow: Flow, room: Room, tolerance: Tolerance) -> Int {
+  claim result == points(flow, room, tolerance)
+
+  if level(flow, room.target, tolerance) != :low { return 0 }
+  if is_low_by_choice(flow, room, tolerance) { return 0 }
+  ((room.target - flow).units * 10).ceil_div(room.target.units)
 }
 
 // A room's error either way, in millionths of its target, rounded down. A shut room has none while
@@ -126,8 +130,9 @@ pub fn score(system: System, flows: [Flow]) -> (Int, Int, Int) {
     == range_list(0, flows.size).sum(at => error(flows[at], system.rooms[at], system.tolerance))
 
   total_points =
-    system.rooms.sum(room => shortage_points(flows[room.index], room.target, system.tolerance))
+    system.rooms.sum(room => shortage_points(flows[room.index], room, system.tolerance))
   total_error = system.rooms.sum(room => {
+    if is_low_by_choice(flows[room.index], room, system.tolerance) { return 0 }
     (flows[room.index] - room.target).abs().units * 1_000_000 / room.target.units
   })
 
@@ -200,9 +205,19 @@ pub proof fn closer_never_scores_worse(system: System, near: [Flow], far: [Flow]
     at => points(far[at], system.rooms[at], system.tolerance),
   )
 
-  sum_le(
-    range_list(0, near.size),
-    at => error(near[at], system.rooms[at], system.tolerance),
-    at => error(far[at], system.rooms[at], system.tolerance),
-  )
+  // A shut room gains an error by coming within tolerance, but then there's one room fewer out.
+  spec puts_a_room_right = any at, room in system.rooms {
+    is_within(near[at], room.target, system.tolerance)
+      and not is_within(far[at], room.target, system.tolerance)
+  }
+
+  if puts_a_room_right {
+    prove count_out_of_tolerance(system, near) < count_out_of_tolerance(system, far)
+  } else {
+    sum_le(
+      range_list(0, near.size),
+      at => error(near[at], system.rooms[at], system.tolerance),
+      at => error(far[at], system.rooms[at], system.tolerance),
+    )
+  }
 }

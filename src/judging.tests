@@ -1,5 +1,5 @@
 import ./measuring { Readings }
-import ./samples { cottage }
+import ./samples { cottage, cottage_with, holding }
 import ./settings { Settings }
 
 test level {
@@ -24,17 +24,22 @@ test balanced_with {
   :steady([55, 20, 40, 25]), :unsteady([])           => false
 }
 
-test shortage_points {
-  95.0, 100, 5  => 0
-  94.9, 100, 5  => 1
-  94.0, 100, 5  => 1
-  90.0, 100, 5  => 1
-  80.0, 100, 5  => 2
-  79.9, 100, 5  => 3
-  0.0, 100, 5   => 10
-  300.0, 100, 5 => 0
-  80.0, 100, 20 => 0
-  79.9, 100, 20 => 3
+// The points of a room whose target is 100.
+fn points_at(flow: Flow, tolerance: Tolerance) -> Int {
+  shortage_points(flow, cottage_with(`"target": 65`, `"target": 100`).room("Kitchen"), tolerance)
+}
+
+test points_at {
+  95.0, 5  => 0
+  94.9, 5  => 1
+  94.0, 5  => 1
+  90.0, 5  => 1
+  80.0, 5  => 2
+  79.9, 5  => 3
+  0.0, 5   => 10
+  300.0, 5 => 0
+  80.0, 20 => 0
+  79.9, 20 => 3
 }
 
 test "fewer points is better, then fewer rooms out of tolerance, and then less error" {
@@ -45,4 +50,18 @@ test "fewer points is better, then fewer rooms out of tolerance, and then less e
   expect score(extract, [65, 40, 25]) < score(extract, [65, 47, 23.5])
   expect score(extract, [65, 50, 40]) < score(extract, [65, 53, 27])
   expect score(extract, [65, 51, 25]) < score(extract, [65, 50, 24])
+}
+
+// The score when the utility room is held, and the others are on target. Its target is 25.
+fn held_score(min_step: Int, held_step: Int, flow: Flow) -> (Int, Int, Int) {
+  home = cottage_with(`25, "min_step": 4`, "25, \"min_step\": {min_step}")
+  score(holding(home, ["Utility={held_step}"]).systems[1], [65, 50, flow])
+}
+
+test held_score {
+  4, 4, 5.0   => (0, 1, 0)
+  4, 4, 24.0  => (0, 0, 40_000)
+  4, 4, 30.0  => (0, 1, 200_000)
+  4, 5, 5.0   => (8, 1, 800_000)
+  50, 50, 5.0 => (8, 1, 800_000)
 }
