@@ -5,6 +5,7 @@ import json
 import os
 import signal
 import subprocess
+from concurrent.futures import ThreadPoolExecutor
 
 PROGRAM = os.environ["PROGRAM"]
 EXAMPLES = os.path.join(os.path.dirname(os.path.abspath(__file__)), "..", "examples")
@@ -77,9 +78,11 @@ def test_many_modes():
 def test_touchy_valves_seldom_spoil_the_cottage():
     rooms = ["Living room", "Study", "Main bedroom", "Nursery", "Kitchen", "Bathroom", "Utility"]
     command = [PROGRAM, os.path.join(EXAMPLES, "cottage.json"), "--speedup", "1000000"]
-    codes = [subprocess.run([*command, "--touchy", name, "--seed", str(seed)],
-                            capture_output=True).returncode
-             for name in rooms for seed in range(1, 501)]
+    commands = [[*command, "--touchy", name, "--seed", str(seed)]
+                for name in rooms for seed in range(1, 501)]
+    with ThreadPoolExecutor(8) as pool:
+        ended = pool.map(lambda each: subprocess.run(each, capture_output=True), commands)
+    codes = [each.returncode for each in ended]
     assert set(codes) <= {0, 1} and codes.count(1) <= 100, (set(codes), codes.count(1))
 
 
