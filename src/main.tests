@@ -777,3 +777,60 @@ test "shutting a room leaves only that room out, and speeds no fan up" with scen
     for mode in 0..3 { expect extract_speeds(shut.stdout)[mode] <= usual[mode] }
   })
 }
+
+fn tight_flat(start_speed: Int, bedroom: Flow) -> CommandResult {
+  plan = flat_json
+    .replace(`"systems"`, `"tolerance_percent": 1, "systems"`)
+    .replace("SPEEDS", `"min_speed": 15, "max_speed": 16, "start_speed": ` + "{start_speed}")
+    .replace("BEDROOM", "{bedroom}")
+    .replace("STORE", "29.8")
+  run_command("- --speedup 100000 --rounds 2", input: plan)
+}
+
+test "a LOW room is only worth a HIGH one if it lacks more than 5%" with scenarios {
+  with_tool(() => {
+    near = tight_flat(start_speed: 16, bedroom: 29)
+    expect near.exit_code == 1 and near.stdout == """
+      Flat: NOT BALANCED after 2 rounds
+
+      Supply: fan at 15%, tolerance ±1%
+      Room     Target m³/h  Flow m³/h  Error  Valve  Result  Notes
+      Bedroom         29.0       28.1  -3.2%  50/50  LOW     fully open
+      Store           29.8       29.8   0.0%  50/50  ok
+      Abandoned, because the rounds ran out.
+      Left at the best measured settings that can still be reached.
+
+      """
+
+    far = tight_flat(start_speed: 15, bedroom: 30)
+    expect far.exit_code == 1 and far.stdout == """
+      Flat: NOT BALANCED after 2 rounds
+
+      Supply: fan at 16%, tolerance ±1%
+      Room     Target m³/h  Flow m³/h  Error  Valve  Result  Notes
+      Bedroom         30.0       30.0   0.0%  50/50  ok
+      Store           29.8       31.8  +6.8%  50/50  HIGH    at its minimum step
+      Abandoned, because the rounds ran out.
+      Left at the best measured settings that can still be reached.
+
+      """
+  })
+}
+
+const tight_json = `
+  {"name": "T", "tolerance_percent": 1, "systems": [{"name": "S",
+    "fan": {"max_pressure": 500, "max_flow": 250}, "ducts": [
+    {"length": 10, "diameter": 75, "room": {"name": "R0", "target": 11.2, "min_step": 0}},
+    {"length": 15, "diameter": 100, "room": {"name": "R1", "target": 25.1, "min_step": 0}},
+    {"length": 4, "diameter": 63, "room": {"name": "R2", "target": 10.9, "min_step": 4}},
+    {"length": 15, "diameter": 160, "room": {"name": "R3", "target": 49.6, "min_step": 4}}]}]}
+  `
+
+test "a house that nearly met a tight tolerance isn't put back as it was found" with scenarios {
+  with_tool(() => {
+    cells = run_command("- --seed 411", input: tight_json).stdout
+      .lines()[4..8]
+      .map(row => row.words().list()[3])
+    expect cells.all(cell => cell.trim_suffix("%").to_float() is some(error) and error.abs() <= 5.0)
+  })
+}
