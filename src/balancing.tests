@@ -214,8 +214,9 @@ fn misses(targets: [Flow], flows: [Flow], tolerance: Int = 10, shut: [Int] = [])
     is_low = flow * 100 < targets[at] * (100 - tolerance)
     if is_low or flow * 100 > targets[at] * (100 + tolerance) { found.rooms += 1 }
     if is_low and shut.has(at) { continue }
+    is_short = is_low and (targets[at] - flow) * 20 > targets[at]
     for tenths in 1..=10 {
-      if is_low and flow * 10 < targets[at] * tenths { found.points += 1 }
+      if is_short and flow * 10 < targets[at] * tenths { found.points += 1 }
     }
 
     found.error += (F64(flow) / F64(targets[at]) - 1.0).abs()
@@ -550,4 +551,27 @@ test "whichever room is shut, the others are put right, however the cottage was 
 
   usual = run_on(cottage(), seed: seed).attempts[shut.system].history.latest()
   expect left.reached.speed <= usual.reached.speed
+}
+
+type NearPercent = Int where 92 <= it <= 108
+
+test "a system that's stopped near its targets is left at its best, at any tight tolerance" (
+  percents: [[NearPercent; 3]; 4],
+  tolerance: Tight,
+) {
+  home = cottage_with(`_percent": 5`, `_percent": ` + "{tolerance}")
+  system = each(home, holding(home, ["Utility=4"])).systems[1]
+  rounds = List.filled_by(4, number => {
+    settings = Settings { speed: 50 + number, steps: [50, 50, 4] }
+    flows =
+      system.rooms.map(room => Flow.units(room.target.units * percents[number][room.index] / 100))
+    Measurement { commanded: settings, reached: settings, readings: :steady(flows) }
+  })
+
+  var attempt = Attempt(rounds[0])
+  for round in rounds[1..] { attempt.record(round) }
+  left = attempt.next_settings(system, :out_of_rounds) else rounds[3].reached
+  way_back = rounds.filter(round => round.reached == left)
+  expect judging.is_on_target(system, rounds[3])
+    or ends_at_best(system.rooms, rounds + way_back, tolerance: tolerance)
 }

@@ -78,8 +78,11 @@ spec fn is_shut_and_low(flow: Flow, room: Room, tolerance: Tolerance) -> Bool {
     and is_low(flow, room.target, tolerance)
 }
 
+// Whether a room is LOW by more than 5% of its target, and isn't shut.
 spec fn is_short(flow: Flow, room: Room, tolerance: Tolerance) -> Bool {
-  is_low(flow, room.target, tolerance) and not is_shut_and_low(flow, room, tolerance)
+  is_low(flow, room.target, tolerance)
+    and flow.units * 100 < room.target.units * 95
+    and not is_shut_and_low(flow, room, tolerance)
 }
 
 pub spec fn has_short_room(system: System, flows: [Flow]) -> Bool {
@@ -169,6 +172,14 @@ pub proof fn no_room_is_spoiled_for_a_shut_one(system: System, quiet: [Flow], fo
   }
 
   claim score(system, quiet) < score(system, forced)
+}
+
+// Nor readings with more rooms out of tolerance to a near miss, which has every room within 5%.
+pub proof fn near_miss_is_kept(system: System, near: [Flow], far: [Flow]) {
+  require near.size == system.rooms.size and far.size == system.rooms.size
+  require every at, room in system.rooms { is_within(near[at], room.target, 5) }
+  require count_out_of_tolerance(system, near) < count_out_of_tolerance(system, far)
+  claim score(system, near) < score(system, far)
 }
 
 // Nor readings in which no room is any closer to its target, and no LOW room has more air, unless a
