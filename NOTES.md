@@ -24,7 +24,7 @@ None.
 - The house has left Normal once another mode's first round has begun, even if nothing moved. It then always takes a round to go back, and a stuck motor is told to stay where it is.
 - A mode whose last round had a stuck motor away from where it ends the run is NOT BALANCED, and isn't tried again. The sheet says that those settings can't be reached, even if they were off target or had no readings.
 - A mode's `percent` isn't applied to a room that's named in its `targets`, so it can't put that room out of range.
-- Too little air counts for more than too much. A LOW room that isn't shut gets a point for every tenth of its target that it lacks, or part of a tenth, and other rooms get none. The best settings have the fewest points, then the fewest rooms out of tolerance, and then the least total error, with each room's error as a share of its target. A tie goes to the later round. The points aren't printed.
+- Too little air counts for more than too much. A LOW room that lacks more than 5% of its target, and isn't shut, gets a point for every tenth of its target that it lacks, or part of a tenth, and other rooms get none. The best settings have the fewest points, then the fewest rooms out of tolerance, and then the least total error, with each room's error as a share of its target. A tie goes to the later round. The points aren't printed.
 - The best settings are chosen for each system, since one system's valves don't move another's air. They're then measured together, so the sheet shows one round.
 - With a motor that keeps slipping, ending comes before going back. A system is sent back to its best settings at most three times, and once more for each stuck motor. After that it's left where it is, and the sheet says that those aren't its best settings.
 - A house that could be balanced may still be abandoned. The corrections can miss settings that would do, most often with a tight tolerance or coarse valves.

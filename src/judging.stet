@@ -3,6 +3,9 @@ import ./house { House, Room, System }
 import ./measuring { Measurement }
 import ./plan { Flow, Target, Tolerance }
 
+// A room that lacks no more than this gets no points, even if it's LOW.
+const near_miss_percent = 5
+
 pub type Level = low | ok | high
 
 pub spec fn is_within(flow: Flow, target: Target, tolerance: Tolerance) -> Bool {
@@ -107,7 +110,7 @@ pub fn is_low_by_choice(flow: Flow, room: Room, tolerance: Tolerance) -> Bool {
 fn shortage_points(flow: Flow, room: Room, tolerance: Tolerance) -> Int {
   claim result == points(flow, room, tolerance)
 
-  if level(flow, room.target, tolerance) != :low { return 0 }
+  if level(flow, room.target, max(tolerance, near_miss_percent)) != :low { return 0 }
   if is_low_by_choice(flow, room, tolerance) { return 0 }
   ((room.target - flow).units * 10).ceil_div(room.target.units)
 }

@@ -30,6 +30,10 @@ fn points_at(flow: Flow, tolerance: Tolerance) -> Int {
 }
 
 test points_at {
+  98.9, 1  => 0
+  95.0, 1  => 0
+  94.9, 1  => 1
+  89.9, 1  => 2
   95.0, 5  => 0
   94.9, 5  => 1
   94.0, 5  => 1
