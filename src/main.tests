@@ -834,3 +834,11 @@ test "a house that nearly met a tight tolerance isn't put back as it was found" 
     expect cells.all(cell => cell.trim_suffix("%").to_float() is some(error) and error.abs() <= 5.0)
   })
 }
+
+test "a name with a right-to-left mark is refused for that" with scenarios {
+  with_tool(() => {
+    refused = run_flat(supply_json.replace("Bedroom", `\u05e1\u05dc\u05d5\u05df\u200f`), "")
+    expect refused.exit_code == 2 and refused.stdout == ""
+    expect refused.stderr.contains("can't have control characters or direction marks")
+  })
+}
