@@ -46,6 +46,29 @@ test "a plan that makes no sense is refused, with the reason" {
   expect House.parse(`{"name": "Empty", "systems": []}`) fails json.Error { .. }
 }
 
+test "any name with any hidden character is refused, for a reason that's true of it" {
+  name = each("Alder Cottage", "Extract", "Nursery")
+  (first, last, reason) = each(
+    (0x00, 0x1f, "control characters"),
+    (0x7f, 0x9f, "control characters"),
+    (0x061c, 0x061c, "direction marks"),
+    (0x200e, 0x200f, "direction marks"),
+    (0x2028, 0x2029, "one line"),
+    (0x202a, 0x202e, "direction marks"),
+    (0x2066, 0x2069, "direction marks"),
+  )
+
+  for code in first..=last {
+    written = `a\u` + code.hex(4) + "b"
+    expect refusal(name, written).contains(reason)
+    expect mode_refusal(`{"name": "` + written + `"}`).contains(reason)
+  }
+
+  // U+10FE80 stands for a byte that isn't UTF-8.
+  expect refusal(name, `a\udbff\ude80`).contains("unsafe to print")
+  expect refusal(name, `\u05e1\u05dc\u05d5\u05df`) == "accepted"
+}
+
 // The targets of the cottage's extract system, which are 65, 50 and 25 in Normal.
 fn extract_targets(mode: Str) -> Text {
   house = cottage_with_modes(mode)
