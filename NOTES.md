@@ -45,6 +45,7 @@ None.
 - Settings that have missed twice aren't tried again. If an eased correction leads back to them, the full one is made, and if that does too, the system is abandoned.
 - A system keeps the first reason that it's given for being abandoned, until the house goes back to Normal. One that's abandoned for swinging keeps that reason if the valve sticks later, so the sheet may then name no room that swung. Unsteady readings come before an interruption or the last round. When the corrections run out of settings to try, it's put down to swinging if any room that's off target has swung.
 - Each room has one valve. Room names must differ across the house, and so must system names and mode names, whatever their case.
+- A name is one line that isn't blank, with no control characters or direction marks, and the refusal says so.
 - A plan is refused if it has an unknown field, a number outside the wide ranges in src/plan.stet, or ducts nested over 256 deep.
 - After SIGINT, SIGTERM or SIGHUP, the program prints the sheet and then ends by that signal.
 - The simulated house lasts for one run, and nothing is saved.

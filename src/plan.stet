@@ -14,7 +14,10 @@ pub type Percent = Int where 1 <= it <= 1000  // of a room's own target
 type Pascals = Int where 1 <= it <= 100_000
 type Meters = F64 where 0.0 <= it <= 10_000.0, "must be 0 to 10000"
 type Millimeters = Int where 10 <= it <= 10_000
-type Name = Text where is_name(it), "must be one line of text that isn't blank"
+
+type Name = Text
+  where is_name(it),
+    "must be one line of text that isn't blank, and can't have control characters or direction marks, or anything else that's unsafe to print"
 
 fn is_name(text: Str) -> Bool {
   not unicode.trim(text).is_empty() and not text.chars.any(c => c.is_unsafe_to_print())
