@@ -32,7 +32,7 @@ None.
 - A mode's first round measures the house as it finds it, except that a valve or fan outside its limits is brought within them, and a held valve that isn't known to be stuck is sent to its step.
 - Once a held valve is stuck, it's left where it is, and no later mode sends it to its step again.
 - A room is shut if it's held at its `min_step`, and that isn't fully open. It goes by the hold, even if the valve sticks somewhere else. While it's LOW, it gets no points and adds nothing to the total error, but it counts as a room out of tolerance.
-- If the corrections can't put every room within tolerance, but can leave only shut rooms out, and LOW, they aim for the slowest fan that puts all the rooms that aren't shut within a third of the tolerance, or failing that, within tolerance. So the fan isn't sped up for one shut room while another would stay LOW.
+- If the corrections can't put every room within tolerance, but can leave only shut rooms out, and LOW, they aim for the slowest fan that puts all the rooms that aren't shut within a third of the tolerance, or failing that, within tolerance. So the fan isn't sped up for one shut room while another would stay LOW. The best settings take no account of the fan's speed, so a faster fan that was tried on the way can still be the one that's left.
 - A hold's STEP is digits alone, with no sign or spaces. A room that's held twice is refused even if the steps agree.
 - Every system is measured in every round, even one that's on target or abandoned. Going back to the best settings takes a round, so a run can go past `--rounds`.
 - A flow exactly at the edge of the tolerance is within it. The sheet rounds errors away from zero.

@@ -476,7 +476,7 @@ test "a visit ends in Normal with true verdicts, whatever breaks and whenever it
   }
 }
 
-// The furthest that a room's valve may be corrected after these rounds, from the ticket's words.
+// The furthest that a room's valve may be corrected after these rounds, in NOTES.md's words.
 fn furthest_move(room: Room, rounds: [Measurement], tolerance: Int) -> Int {
   var furthest: Int = room.max_step, crossings = 0, largest = 0, was_high: Bool? = none
   for at, round in rounds {
