@@ -120,12 +120,13 @@ fn exact_round(system: System, settings: Settings) -> Measurement {
   }
 }
 
-test "a system that's built to plan is balanced if it can be, though its rooms have swung" (
+// Corrects a system whose targets are its flows at `speed` and `steps`, until it may be left.
+fn corrected_after_swings(
   speed: WorkingSpeed,
   steps: [CoarseStep; 3],
   start_steps: [CoarseStep; 3],
   swings: FewSwings,
-) {
+) -> (System, Attempt) {
   answer = Settings { speed, steps: steps.map(step => Step(step)) }
   system = coarse_extract(exact_flows(coarse_extract([65, 50, 25]), answer))
 
@@ -144,9 +145,25 @@ test "a system that's built to plan is balanced if it can be, though its rooms h
     attempt.record(exact_round(system, settings))
   }
 
+  (system, attempt)
+}
+
+test "a system that's built to plan is balanced if it can be, though its rooms have swung" (
+  speed: WorkingSpeed,
+  steps: [CoarseStep; 3],
+  start_steps: [CoarseStep; 3],
+  swings: FewSwings,
+) {
+  (system, attempt) = corrected_after_swings(speed, steps, start_steps, swings)
+
   // Only a room's sixth crossing is a reason to give up.
   expect judging.is_on_target(system, attempt.history.latest())
     or system.rooms.any(room => attempt.history.reversals(system, room) >= 6)
+}
+
+test "valves that may only go a step at a time get past settings that no one step improves" {
+  (system, attempt) = corrected_after_swings(50, [4, 4, 7], [3, 3, 3], 3)
+  expect judging.is_on_target(system, attempt.history.latest())
 }
 
 type Share = Int where 60 <= it <= 100
