@@ -42,7 +42,7 @@ None.
 - Corrections aim for the slowest fan that puts every room within a third of the tolerance. If they can't put every room within tolerance, even leaving shut rooms LOW, they aim for the best settings, so a valve that's stuck nearly shut can leave other rooms HIGH, and a coarse valve is opened past its nearest step if that saves a point.
 - A room has swung once it has crossed from too high to too low, or back, twice. Its corrections then aim at a smaller share of its error with each crossing, within the limit of rule 13, and at the sixth its system is abandoned. Once a valve is known to be stuck, none of its room's crossings count, even the earlier ones. A valve that was never sent anywhere else can't be known to be stuck, so it's treated as one that works.
 - A crossing is in the round that first finds the room on the other side. The moves between two crossings include the one that led to the later crossing, and any return to the best settings, but none that another mode made. If the valve didn't move between them, it may go one step at a time.
-- Settings that have missed twice aren't tried again. If an eased correction leads back to them, the full one is made, and if that does too, the system is abandoned.
+- Settings that have missed twice aren't tried again. If an eased correction leads back to them, the full one is made. If that does too, the corrections head for the settings that they'd choose without rule 13, as far as it allows in each round, even if the rooms get worse on the way. When none of the three leads anywhere new, the system is abandoned.
 - A system keeps the first reason that it's given for being abandoned, until the house goes back to Normal. One that's abandoned for swinging keeps that reason if the valve sticks later, so the sheet may then name no room that swung. Unsteady readings come before an interruption or the last round. When the corrections run out of settings to try, it's put down to swinging if any room that's off target has swung.
 - Each room has one valve. Room names must differ across the house, and so must system names and mode names, whatever their case.
 - A name is one line that isn't blank, with no control characters or direction marks, and the refusal says so.

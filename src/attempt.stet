@@ -13,10 +13,16 @@ const spare_returns = 3
 // Why a system was given up on.
 pub type Reason = no_better_settings | swinging | unsteady | out_of_rounds | interrupted
 
+// An eased correction can be too small to move anything, so the full one comes next. That can find
+// nothing better within the swinging rooms' limits, so the last resort is to approach settings that
+// lie beyond them.
+type Correction = eased | full | approach
+
 pub type Attempt {
   pub readonly history: History,
   pub readonly abandoned: Reason? = none,
   pub readonly returns: Size = 0,  // how often it has been sent back to its best settings
+  last_correction: Correction? = none,
 }
 
 pub fn Attempt.new(take first: Measurement) -> Attempt {
@@ -130,8 +136,11 @@ pub fn Attempt.next_settings(edit self, system: System, stop: Reason?) -> Settin
 
   if judging.is_on_target(system, @history.latest()) { return none }
   if @abandoned is none {
-    match decide(system, @history, stop) {
-      :move_to(settings) => return settings
+    match decide(system, @history, @last_correction, stop) {
+      :move_to(settings, correction) => {
+        @last_correction = correction
+        return settings
+      }
       :abandon(reason) => @abandoned = reason
     }
   }
@@ -149,12 +158,12 @@ fn Attempt.is_out_of_returns(self, system: System) -> Bool {
   @returns >= spare_returns + @history.stuck_motor_count(system)
 }
 
-type Decision = move_to(Settings) | abandon(Reason)
+type Decision = move_to(Settings, Correction) | abandon(Reason)
 
-fn decide(system: System, past: History, stop: Reason?) -> Decision {
+fn decide(system: System, past: History, previous: Correction?, stop: Reason?) -> Decision {
   claim if result is :abandon(reason) { is_true_reason(reason, system, past, stop) }
-  claim if result is :move_to(settings) { past.fits_swings(system, settings) }
-  claim if result is :move_to(settings) and past.keeps_holds(system) {
+  claim if result is :move_to(settings, _) { past.fits_swings(system, settings) }
+  claim if result is :move_to(settings, _) and past.keeps_holds(system) {
     past.fits_holds(system, settings)
   }
 
@@ -164,20 +173,31 @@ fn decide(system: System, past: History, stop: Reason?) -> Decision {
   reversals = system.rooms.map(room => past.reversals(system, room))
   if reversals.any(count => count >= max_reversals) { return :abandon(:swinging) }
 
-  // An eased correction can be too small to move anything, so the full one is the last resort.
-  for rejected, may_ease in [true, false] {
+  // An approach can take several rounds, and either of the others would undo it.
+  corrections: [Correction; 3] = if previous == :approach {
+    [:approach, :eased, :full]
+  } else {
+    [:eased, :full, :approach]
+  }
+
+  for rejected, correction in corrections {
     invariant rejected == 0 or has_missed_twice(system, past)
 
     handling = system.rooms.map(room => Handling {
       is_fixed: past.is_stuck(room.index) or room.is_held(),
-      gain: if may_ease { gain(reversals[room.index]) } else { 1.0 },
+      gain: if correction == :eased { gain(reversals[room.index]) } else { 1.0 },
       max_move: past.max_move(system, room),
     })
 
-    proposed = correcting.propose(system, latest.reached, flows, handling, past.is_fan_stuck())
+    proposed = if correction == :approach {
+      correcting.approach(system, latest.reached, flows, handling, past.is_fan_stuck())
+    } else {
+      correcting.propose(system, latest.reached, flows, handling, past.is_fan_stuck())
+    }
+
     tries = past.rounds.filter(round => round.reached == proposed)
     if tries.count(round => not judging.is_on_target(system, round)) < max_tries_of_settings {
-      return :move_to(proposed)
+      return :move_to(proposed, correction)
     }
 
     prove any round in past.rounds { round.reached == proposed }

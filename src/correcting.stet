@@ -36,17 +36,7 @@ pub fn propose(
   handling: [Handling],
   is_fan_stuck: Bool = false,
 ) -> Settings {
-  require current.steps.size == system.rooms.size
-  claim every at in 0..system.rooms.size {
-    if handling[at].is_fixed { result.steps.get(at) == current.steps.get(at) }
-  }
-
-  claim result.steps.size == system.rooms.size
-  claim every at in 0..system.rooms.size {
-    if handling[at].max_move is some(limit) {
-      (result.steps[at] - current.steps[at]).abs() <= limit
-    }
-  }
+  claim obeys(system, current, handling, result)
 
   forecast = Forecast(system, current, flows, handling)
   travels = system.rooms.map(room => Travel(room, current.steps[room.index], handling[room.index]))
@@ -82,6 +72,38 @@ pub fn propose(
   }
 
   best
+}
+
+// Goes as far as the limits allow toward the settings that would be proposed without them, even if
+// the rooms get worse on the way.
+pub fn approach(
+  system: System,
+  current: Settings,
+  flows: [Flow],
+  handling: [Handling],
+  is_fan_stuck: Bool,
+) -> Settings {
+  claim obeys(system, current, handling, result)
+
+  unlimited = handling.map(each => Handling { ..each, max_move: none })
+  goal = propose(system, current, flows, unlimited, is_fan_stuck)
+  steps: List<Step> = system.rooms.map(room => {
+    travel = Travel(room, current.steps[room.index], handling[room.index])
+    goal.steps[room.index].clamp(travel.lowest, travel.highest)
+  })
+
+  Settings { speed: goal.speed, steps }
+}
+
+// Whether `next` leaves each fixed valve where it is, and moves no valve past its limit.
+spec fn obeys(system: System, current: Settings, handling: [Handling], next: Settings) -> Bool {
+  every at in 0..system.rooms.size {
+    handling.get(at) is some(allowed)
+      and current.steps.get(at) is some(from)
+      and next.steps.get(at) is some(to)
+      and (to == from or not allowed.is_fixed)
+      and if allowed.max_move is some(limit) { (to - from).abs() <= limit }
+  }
 }
 
 // Opens each LOW room's valve by a step, if it can, and returns whether any could be.
