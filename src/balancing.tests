@@ -205,7 +205,7 @@ fn drawn_system(name: Str, rooms: [DrawnRoom], start_speed: Speed) -> plan.Syste
 }
 
 // The points, the rooms out of tolerance and the total error, worked out from the words of
-// NOTES.md.
+// README.md.
 data Misses { points: Int = 0, rooms: Int = 0, error: F64 = 0.0 }
 
 fn misses(targets: [Flow], flows: [Flow], tolerance: Int = 10, shut: [Int] = []) -> Misses {
@@ -476,7 +476,7 @@ test "a visit ends in Normal with true verdicts, whatever breaks and whenever it
   }
 }
 
-// The furthest that a room's valve may be corrected after these rounds, in NOTES.md's words.
+// The furthest that a room's valve may be corrected after these rounds, in README.md's words.
 fn furthest_move(room: Room, rounds: [Measurement], tolerance: Int) -> Int {
   var furthest: Int = room.max_step, crossings = 0, largest = 0, was_high: Bool? = none
   for at, round in rounds {
