@@ -40,7 +40,7 @@ pub fn propose(
 
   forecast = Forecast(system, current, flows, handling)
   travels = system.rooms.map(room => Travel(room, current.steps[room.index], handling[room.index]))
-  var best = current, best_rank = rank(system, current.speed, forecast.flows(current))
+  var best = current, best_rank = Rank(system, current.speed, forecast.flows(current))
   var ideal = openings(system, current)
   (slowest, fastest) = if is_fan_stuck {
     (current.speed, current.speed)
@@ -61,7 +61,7 @@ pub fn propose(
     for _ in 0..refinements {
       expected = forecast.flows(candidate)
       if system.rooms.all(room => has_margin(system, room, expected)) { return candidate }
-      candidate_rank = rank(system, speed, expected)
+      candidate_rank = Rank(system, speed, expected)
       if candidate_rank < best_rank {
         best = candidate
         best_rank = candidate_rank
@@ -124,23 +124,43 @@ fn openings(system: System, settings: Settings) -> List<F64> {
   system.rooms.map(room => opening(room, settings.steps[room.index]))
 }
 
-// Lower is better. First come settings that put every room right, then those that leave only shut
-// rooms out, and LOW, and then the rest.
-//
-// Margins come before the total error. Otherwise a room that can't be put right would drag the
-// others to the edge of their tolerance, where the sensors' noise decides whether they pass.
-fn rank(system: System, speed: Speed, flows: [Flow]) -> (Int, Int, Int, Int, Int) {
-  (points, off_target, total_error) = judging.score(system, flows)
+// How good some settings are expected to be. Lower is better, and the first field that differs
+// decides. So first come settings that put every room right, then those that leave only shut rooms
+// out, and LOW, and then the rest.
+data Rank {
+  // Some room is out of tolerance, other than a shut one that's LOW. Only then do the next two
+  // count.
+  fails_a_room: Bool = false,
+  points: Int = 0,
+  rooms_off_target: Int = 0,
+
+  // Only shut rooms are out, and they're LOW. Only then do the next two count.
+  leaves_shut_rooms_low: Bool = false,
+  others_lack_margin: Bool = false,
+  speed: Int = 0,
+
+  // Margins come before the total error. Otherwise a room that can't be put right would drag the
+  // others to the edge of their tolerance, where the sensors' noise decides whether they pass.
+  rooms_without_margin: Int,
+  total_error: Int,
+}
+
+Rank is Ordered
+
+fn Rank.new(system: System, speed: Speed, flows: [Flow]) -> Rank {
+  (points, rooms_off_target, total_error) = judging.score(system, flows)
   low_by_choice =
     system.rooms.count(room => judging.is_low_by_choice(flows[room.index], room, system.tolerance))
-  without_margin = system.rooms.count(room => not has_margin(system, room, flows)) - low_by_choice
-  if off_target == 0 { return (0, 0, 0, without_margin, total_error) }
-  if off_target == low_by_choice {
-    others_have_margin = system.rooms.all(room => room.is_shut() or has_margin(system, room, flows))
-    return (1, if others_have_margin { 0 } else { 1 }, speed, without_margin, total_error)
+  without_margin = system.rooms.count(room => not has_margin(system, room, flows))
+  rank = Rank { rooms_without_margin: without_margin - low_by_choice, total_error }
+  if rooms_off_target == 0 { return rank }
+  if rooms_off_target > low_by_choice {
+    return Rank { ..rank, fails_a_room: true, points, rooms_off_target }
   }
 
-  (2, points, off_target, without_margin, total_error)
+  others_lack_margin =
+    system.rooms.any(room => not room.is_shut() and not has_margin(system, room, flows))
+  Rank { ..rank, leaves_shut_rooms_low: true, others_lack_margin, speed }
 }
 
 fn has_margin(system: System, room: Room, flows: [Flow]) -> Bool {
