@@ -6,9 +6,10 @@ import ./judging
 import ./plan { Flow, Speed, Step }
 import ./settings { Settings }
 
-const refinements = 40
-const margin = 3         // Aim for a third of the tolerance, since a prediction is never exact.
-const least_flow = 0.05  // A reading of 0.0 only means less than this.
+const refining_passes = 40  // at each fan speed, to find the ideal openings
+const max_candidates = 40   // at each fan speed, from the nearest steps to ever wider ones
+const margin = 3            // Aim for a third of the tolerance, since a prediction is never exact.
+const least_flow = 0.05     // A reading of 0.0 only means less than this.
 
 // How to treat a room. A valve that's stuck or held is fixed, `gain` is the share of the room's
 // error to correct, and `max_move` is how many steps its valve may go.
@@ -27,6 +28,8 @@ fn Travel.new(room: Room, step: Step, handling: Handling) -> Travel {
 // A room is expected to get its flow in `network`, times its scale.
 type Forecast { system: read System, network: Network, scales: List<F64> }
 
+data Candidate { settings: Settings, rank: Rank }
+
 // Returns the settings with the slowest fan that should put every room well within tolerance, or
 // else those that should rank best.
 pub fn propose(
@@ -40,38 +43,23 @@ pub fn propose(
 
   forecast = Forecast(system, current, flows, handling)
   travels = system.rooms.map(room => Travel(room, current.steps[room.index], handling[room.index]))
-  var best = current, best_rank = Rank(system, current.speed, forecast.flows(current))
-  var ideal = openings(system, current)
   (slowest, fastest) = if is_fan_stuck {
     (current.speed, current.speed)
   } else {
     (system.fan.min_speed, system.fan.max_speed)
   }
 
+  var best = Candidate(system, current, forecast.flows(current))
+  var ideal = openings(system, current)  // Each speed starts from the openings of the one before.
   for speed in slowest..=fastest {
-    for _ in 0..refinements { forecast.refine(speed, edit ideal, travels) }
-    steps: List<Step> = system.rooms.map(room => {
-      at = room.index
-      airflow.nearest_step(room, ideal[at]).clamp(travels[at].lowest, travels[at].highest)
-    })
-
-    // The nearest step can leave a room LOW, so wider ones are tried too. Each takes air from the
-    // other rooms, whose valves may then have to follow.
-    var candidate = Settings { speed, steps }
-    for _ in 0..refinements {
-      expected = forecast.flows(candidate)
-      if system.rooms.all(room => has_margin(system, room, expected)) { return candidate }
-      candidate_rank = Rank(system, speed, expected)
-      if candidate_rank < best_rank {
-        best = candidate
-        best_rank = candidate_rank
-      }
-
-      if not widen_low_rooms(system, edit candidate.steps, expected, travels) { break }
-    }
+    forecast.refine(speed, edit ideal, travels)
+    nearest = Settings { speed, steps: nearest_steps(system, ideal, travels) }
+    candidate = forecast.best_widening(nearest, travels)
+    if candidate.rank.is_well_within_tolerance() { return candidate.settings }
+    if candidate.rank < best.rank { best = candidate }
   }
 
-  best
+  best.settings
 }
 
 // Goes as far as the limits allow toward the settings that would be proposed without them, even if
@@ -106,6 +94,28 @@ spec fn obeys(system: System, current: Settings, handling: [Handling], next: Set
   }
 }
 
+fn nearest_steps(system: System, ideal: [F64], travels: [Travel]) -> List<Step> {
+  system.rooms.map(room => {
+    Travel { lowest, highest } = travels[room.index]
+    airflow.nearest_step(room, ideal[room.index]).clamp(lowest, highest)
+  })
+}
+
+// The nearest step can leave a room LOW, so wider ones are tried too. Each takes air from the other
+// rooms, whose valves may then have to follow.
+fn Forecast.best_widening(self, take settings: Settings, travels: [Travel]) -> Candidate {
+  var expected = @flows(settings)
+  var best = Candidate(@system, settings, expected)
+  for _ in 1..max_candidates {
+    if not widen_low_rooms(@system, edit settings.steps, expected, travels) { break }
+    expected = @flows(settings)
+    wider = Candidate(@system, settings, expected)
+    if wider.rank < best.rank { best = wider }
+  }
+
+  best
+}
+
 // Opens each LOW room's valve by a step, if it can, and returns whether any could be.
 fn widen_low_rooms(system: System, edit steps: [Step], flows: [Flow], travels: [Travel]) -> Bool {
   var has_widened = false
@@ -122,6 +132,10 @@ fn widen_low_rooms(system: System, edit steps: [Step], flows: [Flow], travels: [
 
 fn openings(system: System, settings: Settings) -> List<F64> {
   system.rooms.map(room => opening(room, settings.steps[room.index]))
+}
+
+fn Candidate.new(system: System, settings: Settings, expected: [Flow]) -> Candidate {
+  Candidate { settings, rank: Rank(system, settings.speed, expected) }
 }
 
 // How good some settings are expected to be. Lower is better, and the first field that differs
@@ -163,6 +177,10 @@ fn Rank.new(system: System, speed: Speed, flows: [Flow]) -> Rank {
   Rank { ..rank, leaves_shut_rooms_low: true, others_lack_margin, speed }
 }
 
+fn Rank.is_well_within_tolerance(self) -> Bool {
+  not @fails_a_room and not @leaves_shut_rooms_low and @rooms_without_margin == 0
+}
+
 fn has_margin(system: System, room: Room, flows: [Flow]) -> Bool {
   (flows[room.index] - room.target).abs() * 100 * margin <= room.target * system.tolerance
 }
@@ -194,12 +212,14 @@ fn Forecast.flows(self, settings: Settings) -> List<Flow> {
 }
 
 // Opens each valve in proportion to what its room lacks, as far as its travel allows. That takes
-// air from the other rooms, so it has to be repeated.
+// air from the other rooms, so it's repeated.
 fn Forecast.refine(self, speed: Int, edit ideal: [F64], travels: [Travel]) {
-  planned = @network.flows(speed, ideal)
-  for at, room in @system.rooms {
-    Travel { lowest, highest } = travels[at]
-    wanted = ideal[at] * F64(room.target) / (planned[at] * @scales[at])
-    ideal[at] = wanted.clamp(opening(room, lowest), opening(room, highest))
+  for _ in 0..refining_passes {
+    planned = @network.flows(speed, ideal)
+    for at, room in @system.rooms {
+      Travel { lowest, highest } = travels[at]
+      wanted = ideal[at] * F64(room.target) / (planned[at] * @scales[at])
+      ideal[at] = wanted.clamp(opening(room, lowest), opening(room, highest))
+    }
   }
 }
