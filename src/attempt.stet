@@ -1,9 +1,10 @@
 // Decides, after each round, what to do next with one duct system.
-import ./correcting { Handling }
+import ./correcting { Travel }
 import ./history { History }
-import ./house { System }
+import ./house { Room, System }
 import ./judging
 import ./measuring { Measurement }
+import ./plan { Flow }
 import ./settings { Settings }
 
 const max_reversals = 6
@@ -183,18 +184,7 @@ fn decide(system: System, past: History, previous: Correction?, stop: Reason?) -
   for rejected, correction in corrections {
     invariant rejected == 0 or has_missed_twice(system, past)
 
-    handling = system.rooms.map(room => Handling {
-      is_fixed: past.is_stuck(room.index) or room.is_held(),
-      gain: if correction == :eased { gain(reversals[room.index]) } else { 1.0 },
-      max_move: past.max_move(system, room),
-    })
-
-    proposed = if correction == :approach {
-      correcting.approach(system, latest.reached, flows, handling, past.is_fan_stuck())
-    } else {
-      correcting.propose(system, latest.reached, flows, handling, past.is_fan_stuck())
-    }
-
+    proposed = corrected(system, past, flows, correction)
     tries = past.rounds.filter(round => round.reached == proposed)
     if tries.count(round => not judging.is_on_target(system, round)) < max_tries_of_settings {
       return :move_to(proposed, correction)
@@ -208,5 +198,45 @@ fn decide(system: System, past: History, previous: Correction?, stop: Reason?) -
   :abandon(if has_swung { :swinging } else { :no_better_settings })
 }
 
+// Returns the settings that one kind of correction leads to, given the latest round's flows.
+fn corrected(system: System, past: History, flows: [Flow], correction: Correction) -> Settings {
+  claim past.fits_swings(system, result)
+  claim every at, room in system.rooms {
+    if past.has_stuck(:valve(at)) or room.held_step is not none {
+      result.steps.get(at) == past.latest().reached.steps.get(at)
+    }
+  }
+
+  current = past.latest().reached
+  is_fan_stuck = past.is_fan_stuck()
+  travels = system.rooms.map(room => limited_travel(system, past, room))
+  full_gains = List.filled(system.rooms.size, 1.0)
+  match correction {
+    :eased => {
+      gains = system.rooms.map(room => eased_gain(past.reversals(system, room)))
+      correcting.propose(system, current, flows, travels, gains, is_fan_stuck)
+    }
+    :full => correcting.propose(system, current, flows, travels, full_gains, is_fan_stuck)
+    :approach => {
+      unlimited = system.rooms.map(room => unlimited_travel(past, room))
+      goal = correcting.propose(system, current, flows, unlimited, full_gains, is_fan_stuck)
+      correcting.approach(system, goal, travels)
+    }
+  }
+}
+
+// A valve that's stuck or held stays where it is.
+fn unlimited_travel(past: History, room: Room) -> Travel {
+  is_fixed = past.is_stuck(room.index) or room.is_held()
+  if is_fixed { Travel.fixed(past.latest().reached.steps[room.index]) } else { Travel.full(room) }
+}
+
+// A swinging room's valve also keeps to the limit on its moves.
+fn limited_travel(system: System, past: History, room: Room) -> Travel {
+  travel = unlimited_travel(past, room)
+  max_move = past.max_move(system, room) else return travel
+  travel.near(past.latest().reached.steps[room.index], max_move)
+}
+
 // Each swing makes a room's corrections gentler.
-fn gain(reversals: Int) -> F64 { 1.0 / F64(max(reversals, 1)) }
+fn eased_gain(reversals: Int) -> F64 { 1.0 / F64(max(reversals, 1)) }

@@ -11,19 +11,22 @@ const max_candidates = 40   // at each fan speed, from the nearest steps to ever
 const margin = 3            // Aim for a third of the tolerance, since a prediction is never exact.
 const least_flow = 0.05     // A reading of 0.0 only means less than this.
 
-// How to treat a room. A valve that's stuck or held is fixed, `gain` is the share of the room's
-// error to correct, and `max_move` is how many steps its valve may go.
-pub data Handling { is_fixed: Bool = false, gain: F64 = 1.0, max_move: Size? = none }
-
 // The steps that one correction may choose from for a valve. The search stays within them, so that
 // the fan and the other valves are chosen to suit a valve that can't go as far as it needs to.
-data Travel { lowest: Step, highest: Step }
+pub data Travel { lowest: Step, highest: Step }
 
-fn Travel.new(room: Room, step: Step, handling: Handling) -> Travel {
-  if handling.is_fixed { return Travel { lowest: step, highest: step } }
-  limit = handling.max_move else return Travel { lowest: room.min_step, highest: room.max_step }
-  Travel { lowest: max(step - limit, room.min_step), highest: min(step + limit, room.max_step) }
+pub fn Travel.full(room: Room) -> Travel {
+  Travel { lowest: room.min_step, highest: room.max_step }
 }
+
+pub fn Travel.fixed(step: Step) -> Travel { Travel { lowest: step, highest: step } }
+
+// The part of this travel that's no more than `max_move` from a step.
+pub fn Travel.near(self, step: Step, max_move: Size) -> Travel {
+  Travel { lowest: max(step - max_move, @lowest), highest: min(step + max_move, @highest) }
+}
+
+fn Travel.nearest_to(self, step: Step) -> Step { step.clamp(@lowest, @highest) }
 
 // A room is expected to get its flow in `network`, times its scale.
 type Forecast { system: read System, network: Network, scales: List<F64> }
@@ -31,18 +34,18 @@ type Forecast { system: read System, network: Network, scales: List<F64> }
 data Candidate { settings: Settings, rank: Rank }
 
 // Returns the settings with the slowest fan that should put every room well within tolerance, or
-// else those that should rank best.
+// else those that should rank best. A room's gain is the share of its error to correct.
 pub fn propose(
   system: System,
   current: Settings,
   flows: [Flow],
-  handling: [Handling],
+  travels: [Travel],
+  gains: [F64],
   is_fan_stuck: Bool = false,
 ) -> Settings {
-  claim obeys(system, current, handling, result)
+  claim result == current or is_within_travels(system, result, travels)
 
-  forecast = Forecast(system, current, flows, handling)
-  travels = system.rooms.map(room => Travel(room, current.steps[room.index], handling[room.index]))
+  forecast = Forecast(system, current, flows, gains)
   (slowest, fastest) = if is_fan_stuck {
     (current.speed, current.speed)
   } else {
@@ -62,48 +65,35 @@ pub fn propose(
   best.settings
 }
 
-// Goes as far as the limits allow toward the settings that would be proposed without them, even if
-// the rooms get worse on the way.
-pub fn approach(
-  system: System,
-  current: Settings,
-  flows: [Flow],
-  handling: [Handling],
-  is_fan_stuck: Bool,
-) -> Settings {
-  claim obeys(system, current, handling, result)
+// Goes as far toward a goal as each valve's travel allows, even if the rooms get worse on the way.
+pub fn approach(system: System, goal: Settings, travels: [Travel]) -> Settings {
+  claim is_within_travels(system, result, travels)
 
-  unlimited = handling.map(each => Handling { ..each, max_move: none })
-  goal = propose(system, current, flows, unlimited, is_fan_stuck)
-  steps: List<Step> = system.rooms.map(room => {
-    travel = Travel(room, current.steps[room.index], handling[room.index])
-    goal.steps[room.index].clamp(travel.lowest, travel.highest)
-  })
-
+  steps = system.rooms.map(room => travels[room.index].nearest_to(goal.steps[room.index]))
   Settings { speed: goal.speed, steps }
 }
 
-// Whether `next` leaves each fixed valve where it is, and moves no valve past its limit.
-spec fn obeys(system: System, current: Settings, handling: [Handling], next: Settings) -> Bool {
+spec fn is_within_travels(system: System, settings: Settings, travels: [Travel]) -> Bool {
   every at in 0..system.rooms.size {
-    handling.get(at) is some(allowed)
-      and current.steps.get(at) is some(from)
-      and next.steps.get(at) is some(to)
-      and (to == from or not allowed.is_fixed)
-      and if allowed.max_move is some(limit) { (to - from).abs() <= limit }
+    travels.get(at) is some(travel)
+      and settings.steps.get(at) is some(step)
+      and travel.lowest <= step <= travel.highest
   }
 }
 
 fn nearest_steps(system: System, ideal: [F64], travels: [Travel]) -> List<Step> {
   system.rooms.map(room => {
-    Travel { lowest, highest } = travels[room.index]
-    airflow.nearest_step(room, ideal[room.index]).clamp(lowest, highest)
+    travels[room.index].nearest_to(airflow.nearest_step(room, ideal[room.index]))
   })
 }
 
 // The nearest step can leave a room LOW, so wider ones are tried too. Each takes air from the other
 // rooms, whose valves may then have to follow.
 fn Forecast.best_widening(self, take settings: Settings, travels: [Travel]) -> Candidate {
+  claim if is_within_travels(@system, old settings, travels) {
+    is_within_travels(@system, result.settings, travels)
+  }
+
   var expected = @flows(settings)
   var best = Candidate(@system, settings, expected)
   for _ in 1..max_candidates {
@@ -185,18 +175,13 @@ fn has_margin(system: System, room: Room, flows: [Flow]) -> Bool {
   (flows[room.index] - room.target).abs() * 100 * margin <= room.target * system.tolerance
 }
 
-fn Forecast.new(
-  system: System,
-  current: Settings,
-  flows: [Flow],
-  handling: [Handling],
-) -> Forecast {
+fn Forecast.new(system: System, current: Settings, flows: [Flow], gains: [F64]) -> Forecast {
   network = Network(system)
   planned = network.flows(current.speed, openings(system, current))
   scales = system.rooms.map(room => {
     // To correct part of an error, act as if that part were all of it.
     ratio = max(F64(flows[room.index]), least_flow) / F64(room.target)
-    F64(room.target) * ratio.pow(handling[room.index].gain) / planned[room.index]
+    F64(room.target) * ratio.pow(gains[room.index]) / planned[room.index]
   })
 
   Forecast { system, network, scales }

@@ -4,9 +4,15 @@ import ./samples { cottage, cottage_with, exact_flows }
 
 fn wide_open() -> Settings { Settings { speed: 50, steps: [50, 50, 50, 50] } }
 
-fn corrected(system: System, study: Handling = Handling {}) -> Settings {
-  handling = [Handling {}, study, Handling {}, Handling {}]
-  propose(system, wide_open(), exact_flows(system, wide_open()), handling)
+const full_gains = [1.0; 4]
+
+fn full_travels(system: System) -> List<Travel> { system.rooms.map(room => Travel.full(room)) }
+
+fn corrected(system: System, study_travel: Travel? = none, study_gain: F64 = 1.0) -> Settings {
+  var travels = full_travels(system)
+  if study_travel is some(travel) { travels[1] = travel }
+  gains = [1.0, study_gain, 1.0, 1.0]
+  propose(system, wide_open(), exact_flows(system, wide_open()), travels, gains)
 }
 
 test "one correction balances a house that's built to plan, without a needlessly fast fan" {
@@ -18,7 +24,7 @@ test "one correction balances a house that's built to plan, without a needlessly
 
 test "the other rooms are balanced around a stuck valve" {
   supply = cottage().systems[0]
-  settings = corrected(supply, Handling { is_fixed: true })
+  settings = corrected(supply, study_travel: Travel.fixed(50))
   expect settings.steps[1] == 50
   expect judging.rooms_off_target(supply, exact_flows(supply, settings)) == [1]
 }
@@ -33,8 +39,10 @@ test "the other rooms are balanced around a valve at its minimum" {
 test "a room whose valve is stuck nearly shut gets its air, though another is left HIGH" {
   supply = cottage_with(`20, "min_step": 4`, `20, "min_step": 15`).systems[0]
   current = Settings { speed: 50, steps: [50, 50, 50, 13] }
-  handling = [Handling {}, Handling {}, Handling {}, Handling { is_fixed: true }]
-  flows = exact_flows(supply, propose(supply, current, exact_flows(supply, current), handling))
+  var travels = full_travels(supply)
+  travels[3] = Travel.fixed(13)
+  settings = propose(supply, current, exact_flows(supply, current), travels, full_gains)
+  flows = exact_flows(supply, settings)
   expect supply.rooms.map(room => judging.level(flows[room.index], room.target, 5))
     == [:ok, :high, :ok, :ok]
 }
@@ -42,27 +50,29 @@ test "a room whose valve is stuck nearly shut gets its air, though another is le
 test "the rooms are balanced around a stuck fan" {
   supply = cottage().systems[0]
   current = Settings { ..wide_open(), speed: 70 }
-  settings = propose(supply, current, exact_flows(supply, current), [Handling {}; 4], true)
+  flows = exact_flows(supply, current)
+  settings = propose(supply, current, flows, full_travels(supply), full_gains, is_fan_stuck: true)
   expect settings.speed == 70 and corrected(supply).speed < 70
   expect judging.rooms_off_target(supply, exact_flows(supply, settings)).is_empty()
 }
 
 test "a lower gain makes a smaller correction" {
   supply = cottage().systems[0]
-  expect corrected(supply).steps[1] < corrected(supply, Handling { gain: 0.5 }).steps[1] < 50
+  expect corrected(supply).steps[1] < corrected(supply, study_gain: 0.5).steps[1] < 50
 }
 
 test "the other rooms are balanced around a valve that may only go part of the way" {
   supply = cottage().systems[0]
-  settings = corrected(supply, Handling { max_move: 5 })
+  settings = corrected(supply, study_travel: Travel.full(supply.rooms[1]).near(50, max_move: 5))
   expect settings.steps[1] == 45
   expect judging.rooms_off_target(supply, exact_flows(supply, settings)) == [1]
 }
 
 test "rooms that read zero get a faster fan" {
+  supply = cottage().systems[0]
   for speed in [1, 20, 50] {
     current = Settings { ..wide_open(), speed }
-    settings = propose(cottage().systems[0], current, [0, 0, 0, 0], [Handling {}; 4])
+    settings = propose(supply, current, [0, 0, 0, 0], full_travels(supply), full_gains)
     expect settings.steps == current.steps and settings.speed > speed
   }
 }
@@ -109,8 +119,8 @@ test "the fan puts every room right, or else is the slowest that suits those tha
   }))
 
   // No valve can move, so every choice can be tried.
-  handling = system.rooms.map(room => Handling { is_fixed: room.is_held() })
-  forecast = Forecast(system, current, flows, handling)
+  travels = current.steps.map(step => Travel.fixed(step))
+  forecast = Forecast(system, current, flows, full_gains[..3])
   var all_right = List<Int>(), others_right = List<Int>(), with_margin = List<Int>()
   for choice in 1..=100 {
     expected = forecast.flows(Settings { ..current, speed: choice })
@@ -124,7 +134,7 @@ test "the fan puts every room right, or else is the slowest that suits those tha
     }
   }
 
-  chosen = propose(system, current, flows, handling).speed
+  chosen = propose(system, current, flows, travels, full_gains[..3]).speed
   if not all_right.is_empty() {
     expect all_right.has(chosen)
   } else if (with_margin.first() else others_right.first()) is some(slowest) {
