@@ -14,11 +14,6 @@ const spare_returns = 3
 // Why a system was given up on.
 pub type Reason = no_better_settings | swinging | unsteady | out_of_rounds | interrupted
 
-// An eased correction can be too small to move anything, so the full one comes next. That can find
-// nothing better within the swinging rooms' limits, so the last resort is to approach settings that
-// lie beyond them.
-type Correction = eased | full | approach
-
 pub type Attempt {
   pub readonly history: History,
   pub readonly abandoned: Reason? = none,
@@ -168,34 +163,45 @@ fn decide(system: System, past: History, previous: Correction?, stop: Reason?) -
     past.fits_holds(system, settings)
   }
 
-  latest = past.latest()
-  :steady(flows) = latest.readings else return :abandon(:unsteady)
+  :steady(flows) = past.latest().readings else return :abandon(:unsteady)
   if stop is some(reason) { return :abandon(reason) }
-  reversals = system.rooms.map(room => past.reversals(system, room))
-  if reversals.any(count => count >= max_reversals) { return :abandon(:swinging) }
-
-  // An approach can take several rounds, and either of the others would undo it.
-  corrections: [Correction; 3] = if previous == :approach {
-    [:approach, :eased, :full]
-  } else {
-    [:eased, :full, :approach]
+  if system.rooms.any(room => past.reversals(system, room) >= max_reversals) {
+    return :abandon(:swinging)
   }
 
-  for rejected, correction in corrections {
+  for rejected, correction in corrections_after(previous) {
     invariant rejected == 0 or has_missed_twice(system, past)
 
     proposed = corrected(system, past, flows, correction)
-    tries = past.rounds.filter(round => round.reached == proposed)
-    if tries.count(round => not judging.is_on_target(system, round)) < max_tries_of_settings {
-      return :move_to(proposed, correction)
-    }
-
-    prove any round in past.rounds { round.reached == proposed }
+    if is_worth_trying(system, past, proposed) { return :move_to(proposed, correction) }
   }
 
+  :abandon(reason_for_dead_end(system, past, flows))
+}
+
+fn is_worth_trying(system: System, past: History, settings: Settings) -> Bool {
+  claim result or has_missed_twice(system, past)
+
+  tries = past.rounds.filter(round => round.reached == settings)
+  tries.count(round => not judging.is_on_target(system, round)) < max_tries_of_settings
+}
+
+// Why no correction leads to settings that are worth trying.
+fn reason_for_dead_end(system: System, past: History, flows: [Flow]) -> Reason {
   off_target = judging.rooms_off_target(system, flows)
   has_swung = off_target.any(at => past.has_swung(system, system.rooms[at]))
-  :abandon(if has_swung { :swinging } else { :no_better_settings })
+  if has_swung { :swinging } else { :no_better_settings }
+}
+
+// An eased correction can be too small to move anything, so the full one comes next. That can find
+// nothing better within the swinging rooms' limits, so the last resort is to approach settings that
+// lie beyond them.
+type Correction = eased | full | approach
+
+// The order to try them in. An approach can take several rounds, and either of the others would
+// undo it.
+fn corrections_after(previous: Correction?) -> [Correction; 3] {
+  if previous == :approach { [:approach, :eased, :full] } else { [:eased, :full, :approach] }
 }
 
 // Returns the settings that one kind of correction leads to, given the latest round's flows.
