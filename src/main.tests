@@ -1,6 +1,7 @@
 // These tests run the real main on a simulated machine.
 import unix
 import server/scenarios { CommandResult, becomes_true, run_command, start_command }
+import ./end_to_end/flat
 import ./plan { Flow }
 import ./samples { cottage_json }
 
@@ -138,59 +139,65 @@ test "a room isn't starved to put right those that have too much" with scenarios
   })
 }
 
-// A flat whose valves can't move, so that only the fan's speed is chosen.
-const flat_json = `
-  {"name": "Flat", "systems": [{"name": "Supply",
-    "fan": {"max_pressure": 2000, "max_flow": 500, SPEEDS}, "ducts": [
-    {"length": 9, "diameter": 75, "room": {"name": "Bedroom", "target": BEDROOM, "min_step": 50}},
-    {"length": 8, "diameter": 75, "room": {"name": "Store", "target": STORE, "min_step": 50}}]}]}
-  `
-
-fn expect_flat(speeds: (Int, Int, Int), bedroom: Flow, store: Flow, left_at: Int, rows: [Text]) {
-  (slowest, fastest, start) = speeds
-  plan = flat_json
-    .replace(
-      "SPEEDS",
-      "\"min_speed\": {slowest}, \"max_speed\": {fastest}, \"start_speed\": {start}",
-    )
-    .replace("BEDROOM", "{bedroom}")
-    .replace("STORE", "{store}")
-  abandoned = run_command("- --speedup 100000 --rounds 2", input: plan)
-  expect abandoned.exit_code == 1 and abandoned.stdout == """
-    Flat: NOT BALANCED after 2 rounds
-
-    Supply: fan at {left_at}%, tolerance ±5%
-    Room     Target m³/h  Flow m³/h   Error  Valve  Result  Notes
-    {rows.join("\n")}
-    Abandoned, because the rounds ran out.
-    Left at the best measured settings that can still be reached.
-
-    """
+// Runs two rounds on a flat whose valves can't move, so that only the fan's speed is chosen.
+// Expects it to be abandoned, and returns the rest of the sheet.
+fn fan_choice(fan: Str, bedroom: Flow, store: Flow, tolerance_percent: Int? = none) -> Text {
+  supply = flat.system("Supply", fan, [
+    flat.room("Bedroom", length: 9, target: bedroom, min_step: 50),
+    flat.room("Store", length: 8, target: store, min_step: 50),
+  ])
+  ended = flat.run([supply], "--rounds 2", tolerance_percent: tolerance_percent)
+  opening = "Flat: NOT BALANCED after 2 rounds\n\n"
+  ending = "\nAbandoned, because the rounds ran out.\n"
+    + "Left at the best measured settings that can still be reached.\n"
+  expect ended.exit_code == 1
+  expect ended.stdout.starts_with(opening) and ended.stdout.ends_with(ending)
+  ended.stdout.trim_prefix(opening).trim_suffix(ending)
 }
 
 test "the fewest points come before the rooms out of tolerance, and the error" with scenarios {
   with_tool(() => {
-    expect_flat(speeds: (8, 16, 8), bedroom: 30, store: 16, left_at: 16, rows: [
-      "Bedroom         30.0       30.0    0.0%  50/50  ok",
-      "Store           16.0       31.8  +98.8%  50/50  HIGH    at its minimum step",
-    ])
-    expect_flat(speeds: (8, 15, 8), bedroom: 34, store: 16, left_at: 15, rows: [
-      "Bedroom         34.0       28.1  -17.4%  50/50  LOW     fully open",
-      "Store           16.0       29.8  +86.3%  50/50  HIGH    at its minimum step",
-    ])
+    expect fan_choice(flat.fan(min_speed: 8, max_speed: 16, start_speed: 8), bedroom: 30, store: 16)
+      == """
+        Supply: fan at 16%, tolerance ±5%
+        Room     Target m³/h  Flow m³/h   Error  Valve  Result  Notes
+        Bedroom         30.0       30.0    0.0%  50/50  ok
+        Store           16.0       31.8  +98.8%  50/50  HIGH    at its minimum step
+        """
+
+    expect fan_choice(flat.fan(min_speed: 8, max_speed: 15, start_speed: 8), bedroom: 34, store: 16)
+      == """
+        Supply: fan at 15%, tolerance ±5%
+        Room     Target m³/h  Flow m³/h   Error  Valve  Result  Notes
+        Bedroom         34.0       28.1  -17.4%  50/50  LOW     fully open
+        Store           16.0       29.8  +86.3%  50/50  HIGH    at its minimum step
+        """
   })
 }
 
 test "more air is only worth a HIGH room if it saves a point" with scenarios {
   with_tool(() => {
-    expect_flat(speeds: (15, 16, 16), bedroom: 34.5, store: 29.5, left_at: 15, rows: [
-      "Bedroom         34.5       28.1  -18.6%  50/50  LOW     fully open",
-      "Store           29.5       29.8   +1.1%  50/50  ok",
-    ])
-    expect_flat(speeds: (15, 16, 15), bedroom: 37.5, store: 29.5, left_at: 16, rows: [
-      "Bedroom         37.5       30.0  -20.0%  50/50  LOW     fully open",
-      "Store           29.5       31.8   +7.8%  50/50  HIGH    at its minimum step",
-    ])
+    expect fan_choice(
+      flat.fan(min_speed: 15, max_speed: 16, start_speed: 16),
+      bedroom: 34.5,
+      store: 29.5,
+    ) == """
+      Supply: fan at 15%, tolerance ±5%
+      Room     Target m³/h  Flow m³/h   Error  Valve  Result  Notes
+      Bedroom         34.5       28.1  -18.6%  50/50  LOW     fully open
+      Store           29.5       29.8   +1.1%  50/50  ok
+      """
+
+    expect fan_choice(
+      flat.fan(min_speed: 15, max_speed: 16, start_speed: 15),
+      bedroom: 37.5,
+      store: 29.5,
+    ) == """
+      Supply: fan at 16%, tolerance ±5%
+      Room     Target m³/h  Flow m³/h   Error  Valve  Result  Notes
+      Bedroom         37.5       30.0  -20.0%  50/50  LOW     fully open
+      Store           29.5       31.8   +7.8%  50/50  HIGH    at its minimum step
+      """
   })
 }
 
@@ -219,39 +226,20 @@ test "a signal ends the run at the best settings, with a sheet" with scenarios {
   })
 }
 
-// Two rooms whose valves can't move.
-const supply_json: Str = `
-  {"name": "Supply",
-    "fan": {"max_pressure": 2000, "max_flow": 500,
-      "min_speed": 5, "max_speed": 16, "start_speed": 12},
-    "ducts": [
-    {"length": 9, "diameter": 75, "room": {"name": "Bedroom", "target": 22.5, "min_step": 50}},
-    {"length": 8, "diameter": 75, "room": {"name": "Store", "target": 23.8, "min_step": 50}}]}
-  `
-
-// One room, whose valve has two steps.
-fn extract_json(speeds: (Int, Int, Int), target: Flow, start_step: Int) -> Text {
-  (slowest, fastest, start) = speeds
-  """
-    \{"name": "Extract",
-      "fan": \{"max_pressure": 2000, "max_flow": 500,
-        "min_speed": {slowest}, "max_speed": {fastest}, "start_speed": {start}},
-      "ducts": [\{"length": 2, "diameter": 75, "room": \{"name": "Kitchen", "target": {target},
-        "min_step": 1, "max_step": 2, "start_step": {start_step}}}]}
-    """
-}
-
-fn run_flat(systems: Str, modes: Str, options: Str = "") -> CommandResult {
-  plan = `{"name": "Flat", "modes": [` + modes + `], "systems": [` + systems + "]}"
-  run_command("- --speedup 100000 {options}", input: plan)
+// It starts on its Normal targets, and only its fan can move.
+fn supply_with_fixed_valves() -> Text {
+  flat.system("Supply", flat.fan(min_speed: 5, max_speed: 16, start_speed: 12), [
+    flat.room("Bedroom", length: 9, target: 22.5, min_step: 50),
+    flat.room("Store", length: 8, target: 23.8, min_step: 50),
+  ])
 }
 
 test "each mode is balanced on its own targets, and the house is put back" with scenarios {
   with_tool(() => {
-    systems = supply_json
+    supply = supply_with_fixed_valves()
     modes = `{"name": "Boost", "percent": 133},`
       + `{"name": "Away", "percent": 50, "targets": {"store": 12}}`
-    ended = run_flat(systems, modes)
+    ended = flat.run([supply], modes: modes)
     expect ended.exit_code == 0 and ended.stdout == """
       Flat: balanced after 6 rounds
 
@@ -292,9 +280,9 @@ test "each mode is balanced on its own targets, and the house is put back" with 
 
 test "each mode has its own rounds" with scenarios {
   with_tool(() => {
-    systems = supply_json
+    supply = supply_with_fixed_valves()
     modes = `{"name": "Boost", "percent": 160}`
-    ended = run_flat(systems, modes, "--rounds 2")
+    ended = flat.run([supply], "--rounds 2", modes)
     expect ended.exit_code == 1 and ended.stdout == """
       Flat: NOT BALANCED after 4 rounds
 
@@ -319,9 +307,11 @@ test "each mode has its own rounds" with scenarios {
 
 test "a valve that's found stuck in one mode is named in all" with scenarios {
   with_tool(() => {
-    systems = extract_json(speeds: (10, 10, 10), target: 19.5, start_step: 1)
+    extract = flat.system("Extract", flat.fan(min_speed: 10, max_speed: 10, start_speed: 10), [
+      flat.room("Kitchen", length: 2, target: 19.5, min_step: 1, max_step: 2, start_step: 1),
+    ])
     modes = `{"name": "Boost", "targets": {"Kitchen": 29}}`
-    ended = run_flat(systems, modes, "--rounds 2 --stuck Kitchen")
+    ended = flat.run([extract], "--rounds 2 --stuck Kitchen", modes)
     expect ended.exit_code == 1 and ended.stdout == """
       Flat: NOT BALANCED after 4 rounds
 
@@ -344,9 +334,11 @@ test "a valve that's found stuck in one mode is named in all" with scenarios {
 
 test "Normal is corrected again if a valve can't go back" with scenarios {
   with_tool(() => {
-    systems = extract_json(speeds: (8, 12, 12), target: 23.3, start_step: 1)
+    extract = flat.system("Extract", flat.fan(min_speed: 8, max_speed: 12, start_speed: 12), [
+      flat.room("Kitchen", length: 2, target: 23.3, min_step: 1, max_step: 2, start_step: 1),
+    ])
     modes = `{"name": "Boost", "targets": {"Kitchen": 34.7}}`
-    ended = run_flat(systems, modes, "--jams Kitchen")
+    ended = flat.run([extract], "--jams Kitchen", modes)
     expect ended.exit_code == 0 and ended.stdout == """
       Flat: balanced after 5 rounds
 
@@ -368,10 +360,12 @@ test "Normal is corrected again if a valve can't go back" with scenarios {
 
 test "a mode isn't balanced if a valve has since jammed somewhere else" with scenarios {
   with_tool(() => {
-    systems = extract_json(speeds: (8, 12, 8), target: 23.3, start_step: 2)
+    extract = flat.system("Extract", flat.fan(min_speed: 8, max_speed: 12, start_speed: 8), [
+      flat.room("Kitchen", length: 2, target: 23.3, min_step: 1, max_step: 2, start_step: 2),
+    ])
     modes = `{"name": "Boost", "targets": {"Kitchen": 34.7}},`
       + `{"name": "Night", "targets": {"Kitchen": 15.6}}`
-    ended = run_flat(systems, modes, "--jams Kitchen")
+    ended = flat.run([extract], "--jams Kitchen", modes)
     expect ended.exit_code == 1 and ended.stdout == """
       Flat: NOT BALANCED after 7 rounds
 
@@ -400,9 +394,11 @@ test "a mode isn't balanced if a valve has since jammed somewhere else" with sce
 
 test "the other modes are tried after Normal fails" with scenarios {
   with_tool(() => {
-    systems = "{supply_json}, {extract_json(speeds: (8, 12, 10), target: 19.5, start_step: 1)}"
+    extract = flat.system("Extract", flat.fan(min_speed: 8, max_speed: 12, start_speed: 10), [
+      flat.room("Kitchen", length: 2, target: 19.5, min_step: 1, max_step: 2, start_step: 1),
+    ])
     modes = `{"name": "Boost", "percent": 133}`
-    ended = run_flat(systems, modes, "--gusty Kitchen")
+    ended = flat.run([supply_with_fixed_valves(), extract], "--gusty Kitchen", modes)
     expect ended.exit_code == 1 and ended.stdout == """
       Flat: NOT BALANCED after 4 rounds
 
@@ -443,7 +439,7 @@ test "a bad mode exits with 2, and names the room" with scenarios {
     (`{"name": "Away", "targets": {"Store": 9, "Store": 9}}`, "Store"),
   )
   with_tool(() => {
-    refused = run_flat(supply_json, mode)
+    refused = flat.run([supply_with_fixed_valves()], modes: mode)
     expect refused.exit_code == 2 and refused.stdout == "" and refused.stderr.contains(room)
   })
 }
@@ -505,29 +501,12 @@ test "Ctrl-C in another mode still puts Normal's settings back" with scenarios {
   })
 }
 
-// One room, whose valve has four steps and starts fully open.
-fn kitchen_json(speeds: (Int, Int, Int), target: Flow) -> Text {
-  extract_json(speeds, target, start_step: 4).replace(`"max_step": 2`, `"max_step": 4`)
-}
-
-// Two rooms on a fan with one speed. The store's valve may be closed.
-fn store_json(living_room: Flow, store: Flow) -> Text {
-  """
-    \{"name": "Supply",
-      "fan": \{"max_pressure": 2000, "max_flow": 500,
-        "min_speed": 12, "max_speed": 12, "start_speed": 12},
-      "ducts": [
-        \{"length": 9, "diameter": 75,
-          "room": \{"name": "Living room", "target": {living_room}, "min_step": 1, "max_step": 2}},
-        \{"length": 8, "diameter": 75,
-          "room": \{"name": "Store", "target": {store}, "min_step": 0, "max_step": 4}}]}
-    """
-}
-
 test "the fan puts a held room right" with scenarios {
   with_tool(() => {
-    systems = kitchen_json(speeds: (8, 12, 8), target: 23.3)
-    ended = run_flat(systems, "", "--hold kitchen=2")
+    extract = flat.system("Extract", flat.fan(min_speed: 8, max_speed: 12, start_speed: 8), [
+      flat.room("Kitchen", length: 2, target: 23.3, min_step: 1, max_step: 4, start_step: 4),
+    ])
+    ended = flat.run([extract], "--hold kitchen=2")
     expect ended.exit_code == 0 and ended.stdout == """
       Flat: balanced after 2 rounds
 
@@ -541,8 +520,10 @@ test "the fan puts a held room right" with scenarios {
 
 test "a held room isn't excused from its target" with scenarios {
   with_tool(() => {
-    systems = kitchen_json(speeds: (10, 10, 10), target: 29)
-    ended = run_flat(systems, "", "--rounds 2 --hold Kitchen=2")
+    extract = flat.system("Extract", flat.fan(min_speed: 10, max_speed: 10, start_speed: 10), [
+      flat.room("Kitchen", length: 2, target: 29, min_step: 1, max_step: 4, start_step: 4),
+    ])
+    ended = flat.run([extract], "--rounds 2 --hold Kitchen=2")
     expect ended.exit_code == 1 and ended.stdout == """
       Flat: NOT BALANCED after 2 rounds
 
@@ -558,8 +539,11 @@ test "a held room isn't excused from its target" with scenarios {
 
 test "the other valves work around a held one" with scenarios {
   with_tool(() => {
-    systems = store_json(living_room: 18, store: 18.8)
-    ended = run_flat(systems, "", "--hold Store=2")
+    supply = flat.system("Supply", flat.fan(min_speed: 12, max_speed: 12, start_speed: 12), [
+      flat.room("Living room", length: 9, target: 18, min_step: 1, max_step: 2),
+      flat.room("Store", length: 8, target: 18.8, min_step: 0, max_step: 4),
+    ])
+    ended = flat.run([supply], "--hold Store=2")
     expect ended.exit_code == 0 and ended.stdout == """
       Flat: balanced after 2 rounds
 
@@ -574,8 +558,11 @@ test "the other valves work around a held one" with scenarios {
 
 test "valves can be held closed and fully open, from the first round" with scenarios {
   with_tool(() => {
-    systems = store_json(living_room: 40, store: 19.5)
-    ended = run_flat(systems, "", `--rounds 1 --hold Store=0 --hold "Living room=2"`)
+    supply = flat.system("Supply", flat.fan(min_speed: 12, max_speed: 12, start_speed: 12), [
+      flat.room("Living room", length: 9, target: 40, min_step: 1, max_step: 2),
+      flat.room("Store", length: 8, target: 19.5, min_step: 0, max_step: 4),
+    ])
+    ended = flat.run([supply], `--rounds 1 --hold Store=0 --hold "Living room=2"`)
     expect ended.exit_code == 1 and ended.stdout == """
       Flat: NOT BALANCED after 1 round
 
@@ -592,9 +579,11 @@ test "valves can be held closed and fully open, from the first round" with scena
 
 test "a valve is held in every mode" with scenarios {
   with_tool(() => {
-    systems = kitchen_json(speeds: (8, 12, 10), target: 19.5)
+    extract = flat.system("Extract", flat.fan(min_speed: 8, max_speed: 12, start_speed: 10), [
+      flat.room("Kitchen", length: 2, target: 19.5, min_step: 1, max_step: 4, start_step: 4),
+    ])
     modes = `{"name": "Boost", "percent": 150}, {"name": "Night", "percent": 80}`
-    ended = run_flat(systems, modes, "--rounds 2 --hold Kitchen=2")
+    ended = flat.run([extract], "--rounds 2 --hold Kitchen=2", modes)
     expect ended.exit_code == 1 and ended.stdout == """
       Flat: NOT BALANCED after 6 rounds
 
@@ -623,8 +612,10 @@ test "a valve is held in every mode" with scenarios {
 
 test "a held valve that doesn't arrive is stuck" with scenarios {
   with_tool(() => {
-    systems = kitchen_json(speeds: (8, 12, 8), target: 23.3)
-    ended = run_flat(systems, "", "--hold Kitchen=2 --stuck Kitchen")
+    extract = flat.system("Extract", flat.fan(min_speed: 8, max_speed: 12, start_speed: 8), [
+      flat.room("Kitchen", length: 2, target: 23.3, min_step: 1, max_step: 4, start_step: 4),
+    ])
+    ended = flat.run([extract], "--hold Kitchen=2 --stuck Kitchen")
     expect ended.exit_code == 0 and ended.stdout == """
       Flat: balanced after 1 round
 
@@ -639,31 +630,22 @@ test "a held valve that doesn't arrive is stuck" with scenarios {
 test "a bad hold exits with 2, prints no sheet, and names the room" with scenarios {
   holds = each("Kitchen=5", "Kitchen=2 --hold Kitchen=3", "Kitchen=0", "Kitchen", "Kitchenette=2")
   with_tool(() => {
-    refused = run_flat(kitchen_json(speeds: (8, 12, 8), target: 23.3), "", "--hold {holds}")
+    extract = flat.system("Extract", flat.fan(min_speed: 8, max_speed: 12, start_speed: 8), [
+      flat.room("Kitchen", length: 2, target: 23.3, min_step: 1, max_step: 4, start_step: 4),
+    ])
+    refused = flat.run([extract], "--hold {holds}")
     expect refused.exit_code == 2 and refused.stdout == ""
     expect refused.stderr.contains(holds.cut('=').0)
   })
 }
 
-// The bedroom's valve can't move, and the store's has four steps.
-fn bedroom_json(speeds: (Int, Int, Int), bedroom: Flow, store: Flow, min_step: Int) -> Text {
-  (slowest, fastest, start) = speeds
-  """
-    \{"name": "Supply",
-      "fan": \{"max_pressure": 2000, "max_flow": 500,
-        "min_speed": {slowest}, "max_speed": {fastest}, "start_speed": {start}},
-      "ducts": [
-        \{"length": 9, "diameter": 75,
-          "room": \{"name": "Bedroom", "target": {bedroom}, "min_step": 50}},
-        \{"length": 8, "diameter": 75,
-          "room": \{"name": "Store", "target": {store}, "min_step": {min_step}, "max_step": 4}}]}
-    """
-}
-
 test "a hold below the room's minimum step is refused" with scenarios {
   with_tool(() => {
-    systems = bedroom_json(speeds: (8, 12, 8), bedroom: 18.5, store: 9.8, min_step: 1)
-    expect run_flat(systems, "", "--hold Store=0") == CommandResult {
+    supply = flat.system("Supply", flat.fan(min_speed: 8, max_speed: 12, start_speed: 8), [
+      flat.room("Bedroom", length: 9, target: 18.5, min_step: 50),
+      flat.room("Store", length: 8, target: 9.8, min_step: 1, max_step: 4),
+    ])
+    expect flat.run([supply], "--hold Store=0") == CommandResult {
       exit_code: 2,
       stderr: "airbalance: can't hold Store below step 1, which is its min_step in the plan\n",
     }
@@ -678,10 +660,10 @@ test "the help shows how to hold a valve" with scenarios {
 
 test "a touchy valve that swings from end to end is brought to the step between" with scenarios {
   with_tool(() => {
-    systems = kitchen_json(speeds: (20, 20, 20), target: 27.8)
-      .replace(`"length": 2`, `"length": 1`)
-      .replace(`"min_step": 1`, `"min_step": 2`)
-    ended = run_flat(systems, "", "--touchy Kitchen")
+    extract = flat.system("Extract", flat.fan(min_speed: 20, max_speed: 20, start_speed: 20), [
+      flat.room("Kitchen", length: 1, target: 27.8, min_step: 2, max_step: 4, start_step: 4),
+    ])
+    ended = flat.run([extract], "--touchy Kitchen")
     expect ended.exit_code == 0 and ended.stdout == """
       Flat: balanced after 4 rounds
 
@@ -700,8 +682,11 @@ test "the cottage is balanced though a touchy valve makes its room swing" with s
 
 test "the fan slows down for the other rooms, though a shut room then gets less" with scenarios {
   with_tool(() => {
-    systems = bedroom_json(speeds: (8, 12, 11), bedroom: 20.2, store: 6, min_step: 0)
-    ended = run_flat(systems, "", "--rounds 2 --hold Store=0")
+    supply = flat.system("Supply", flat.fan(min_speed: 8, max_speed: 12, start_speed: 11), [
+      flat.room("Bedroom", length: 9, target: 20.2, min_step: 50),
+      flat.room("Store", length: 8, target: 6, min_step: 0, max_step: 4),
+    ])
+    ended = flat.run([supply], "--rounds 2 --hold Store=0")
     expect ended.exit_code == 1 and ended.stdout == """
       Flat: NOT BALANCED after 2 rounds
 
@@ -718,9 +703,12 @@ test "the fan slows down for the other rooms, though a shut room then gets less"
 
 test "a shut room gets its air in a mode where every room can, and only there" with scenarios {
   with_tool(() => {
-    systems = bedroom_json(speeds: (8, 12, 8), bedroom: 27.7, store: 9.8, min_step: 1)
+    supply = flat.system("Supply", flat.fan(min_speed: 8, max_speed: 12, start_speed: 8), [
+      flat.room("Bedroom", length: 9, target: 27.7, min_step: 50),
+      flat.room("Store", length: 8, target: 9.8, min_step: 1, max_step: 4),
+    ])
     modes = `{"name": "Night", "targets": {"Bedroom": 18.5}}`
-    ended = run_flat(systems, modes, "--rounds 2 --hold Store=1")
+    ended = flat.run([supply], "--rounds 2 --hold Store=1", modes)
     expect ended.exit_code == 1 and ended.stdout == """
       Flat: NOT BALANCED after 5 rounds
 
@@ -745,8 +733,11 @@ test "a shut room gets its air in a mode where every room can, and only there" w
 
 test "a valve that's held above its minimum step still drives the fan" with scenarios {
   with_tool(() => {
-    systems = bedroom_json(speeds: (8, 12, 8), bedroom: 18.5, store: 9.8, min_step: 0)
-    ended = run_flat(systems, "", "--rounds 2 --hold Store=1")
+    supply = flat.system("Supply", flat.fan(min_speed: 8, max_speed: 12, start_speed: 8), [
+      flat.room("Bedroom", length: 9, target: 18.5, min_step: 50),
+      flat.room("Store", length: 8, target: 9.8, min_step: 0, max_step: 4),
+    ])
+    ended = flat.run([supply], "--rounds 2 --hold Store=1")
     expect ended.exit_code == 1 and ended.stdout == """
       Flat: NOT BALANCED after 2 rounds
 
@@ -778,46 +769,35 @@ test "shutting a room leaves only that room out, and speeds no fan up" with scen
   })
 }
 
-fn tight_flat(start_speed: Int, bedroom: Flow) -> CommandResult {
-  plan = flat_json
-    .replace(`"systems"`, `"tolerance_percent": 1, "systems"`)
-    .replace("SPEEDS", `"min_speed": 15, "max_speed": 16, "start_speed": ` + "{start_speed}")
-    .replace("BEDROOM", "{bedroom}")
-    .replace("STORE", "29.8")
-  run_command("- --speedup 100000 --rounds 2", input: plan)
-}
-
 test "a LOW room is only worth a HIGH one if it lacks more than 5%" with scenarios {
   with_tool(() => {
-    near = tight_flat(start_speed: 16, bedroom: 29)
-    expect near.exit_code == 1 and near.stdout == """
-      Flat: NOT BALANCED after 2 rounds
-
+    expect fan_choice(
+      flat.fan(min_speed: 15, max_speed: 16, start_speed: 16),
+      bedroom: 29,
+      store: 29.8,
+      tolerance_percent: 1,
+    ) == """
       Supply: fan at 15%, tolerance ±1%
       Room     Target m³/h  Flow m³/h  Error  Valve  Result  Notes
       Bedroom         29.0       28.1  -3.2%  50/50  LOW     fully open
       Store           29.8       29.8   0.0%  50/50  ok
-      Abandoned, because the rounds ran out.
-      Left at the best measured settings that can still be reached.
-
       """
 
-    far = tight_flat(start_speed: 15, bedroom: 30)
-    expect far.exit_code == 1 and far.stdout == """
-      Flat: NOT BALANCED after 2 rounds
-
+    expect fan_choice(
+      flat.fan(min_speed: 15, max_speed: 16, start_speed: 15),
+      bedroom: 30,
+      store: 29.8,
+      tolerance_percent: 1,
+    ) == """
       Supply: fan at 16%, tolerance ±1%
       Room     Target m³/h  Flow m³/h  Error  Valve  Result  Notes
       Bedroom         30.0       30.0   0.0%  50/50  ok
       Store           29.8       31.8  +6.8%  50/50  HIGH    at its minimum step
-      Abandoned, because the rounds ran out.
-      Left at the best measured settings that can still be reached.
-
       """
   })
 }
 
-const tight_json = `
+const near_miss_json = `
   {"name": "T", "tolerance_percent": 1, "systems": [{"name": "S",
     "fan": {"max_pressure": 500, "max_flow": 250}, "ducts": [
     {"length": 10, "diameter": 75, "room": {"name": "R0", "target": 11.2, "min_step": 0}},
@@ -828,7 +808,7 @@ const tight_json = `
 
 test "a house that nearly met a tight tolerance isn't put back as it was found" with scenarios {
   with_tool(() => {
-    cells = run_command("- --seed 411", input: tight_json).stdout
+    cells = run_command("- --seed 411", input: near_miss_json).stdout
       .lines()[4..8]
       .map(row => row.words().list()[3])
     expect cells.all(cell => cell.trim_suffix("%").to_float() is some(error) and error.abs() <= 5.0)
@@ -837,7 +817,11 @@ test "a house that nearly met a tight tolerance isn't put back as it was found" 
 
 test "a name with a right-to-left mark is refused for that" with scenarios {
   with_tool(() => {
-    refused = run_flat(supply_json.replace("Bedroom", `\u05e1\u05dc\u05d5\u05df\u200f`), "")
+    supply = flat.system("Supply", flat.fan(min_speed: 5, max_speed: 16, start_speed: 12), [
+      flat.room(`\u05e1\u05dc\u05d5\u05df\u200f`, length: 9, target: 22.5, min_step: 50),
+      flat.room("Store", length: 8, target: 23.8, min_step: 50),
+    ])
+    refused = flat.run([supply])
     expect refused.exit_code == 2 and refused.stdout == ""
     expect refused.stderr.contains("can't have control characters or direction marks")
   })
