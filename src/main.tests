@@ -1,7 +1,8 @@
 // These tests run the real main on a simulated machine, as do those in end_to_end/, which has a
 // file for each subject.
-import server/scenarios { run_command, start_command }
+import server/scenarios { run_command, start_command, write_file }
 import ./samples { cottage_json }
+import ./end_to_end/flat
 
 const modes_json: Str = embed "../examples/cottage-modes.json"
 
@@ -40,6 +41,24 @@ test "the cottage is balanced, from a file or from standard input, at any speed"
   })
 }
 
+test "a fan and a valve that start outside their limits are brought within them" with scenarios {
+  with_tool(() => {
+    extract = flat.system("Extract", flat.fan(min_speed: 8, max_speed: 10, start_speed: 50), [
+      flat.room("Kitchen", length: 2, target: 19.5, min_step: 1, max_step: 2, start_step: 0),
+    ])
+    write_file("flat.json", flat.house([extract]))
+    ended = run_command("flat.json --speedup 100000")
+    expect ended.exit_code == 0 and ended.stdout == """
+      Flat: balanced after 1 round
+
+      Extract: fan at 10%, tolerance ±5%
+      Room     Target m³/h  Flow m³/h  Error  Valve  Result  Notes
+      Kitchen         19.5       19.5   0.0%    1/2  ok
+
+      """
+  })
+}
+
 test "each round is reported on standard error" with scenarios {
   with_tool(() => {
     expect run_command("cottage.json --rounds 1 --gusty Utility").stderr
@@ -53,6 +72,25 @@ test "a run that's abandoned exits with 1" with scenarios {
     expect abandoned.exit_code == 1
     expect abandoned.stdout.starts_with("Alder Cottage: NOT BALANCED after 1 round\n")
     expect abandoned.stdout.count("Abandoned, because the rounds ran out.\nLeft at the best") == 2
+  })
+}
+
+test "a system whose fan is too weak is given up on" with scenarios {
+  with_tool(() => {
+    extract = flat.system("Extract", flat.fan(min_speed: 8, max_speed: 10, start_speed: 8), [
+      flat.room("Kitchen", length: 2, target: 40, min_step: 2, max_step: 2),
+    ])
+    ended = flat.run([extract], tolerance_percent: 10)
+    expect ended.exit_code == 1 and ended.stdout == """
+      Flat: NOT BALANCED after 3 rounds
+
+      Extract: fan at 10%, tolerance ±10%
+      Room     Target m³/h  Flow m³/h   Error  Valve  Result  Notes
+      Kitchen         40.0       28.9  -27.8%    2/2  LOW     fully open
+      Abandoned, because no better settings were found.
+      Left at the best measured settings that can still be reached.
+
+      """
   })
 }
 

@@ -24,6 +24,42 @@ test "each simulated fault shows on the sheet" with scenarios {
   })
 }
 
+test "a valve that's stuck below its minimum step is said to be" with scenarios {
+  with_tool(() => {
+    extract = flat.system("Extract", flat.fan(min_speed: 10, max_speed: 10, start_speed: 10), [
+      flat.room("Kitchen", length: 2, target: 19.5, min_step: 1, max_step: 2, start_step: 0),
+    ])
+    ended = flat.run([extract], "--stuck Kitchen")
+    expect ended.exit_code == 1 and ended.stdout == """
+      Flat: NOT BALANCED after 2 rounds
+
+      Extract: fan at 10%, tolerance ±5%
+      Room     Target m³/h  Flow m³/h   Error  Valve  Result  Notes
+      Kitchen         19.5        0.8  -95.9%    0/2  LOW     valve stuck, below its minimum step
+      Abandoned, because no better settings were found.
+      Left at the best measured settings that can still be reached.
+
+      """
+  })
+}
+
+test "a valve that starts late is still put right" with scenarios {
+  with_tool(() => {
+    extract = flat.system("Extract", flat.fan(min_speed: 4, max_speed: 4, start_speed: 4), [
+      flat.room("Kitchen", length: 2, target: 7.8, min_step: 1, max_step: 2),
+    ])
+    ended = flat.run([extract], "--sticky Kitchen")
+    expect ended.exit_code == 0 and ended.stdout == """
+      Flat: balanced after 2 rounds
+
+      Extract: fan at 4%, tolerance ±5%
+      Room     Target m³/h  Flow m³/h  Error  Valve  Result  Notes
+      Kitchen          7.8        7.8   0.0%    1/2  ok
+
+      """
+  })
+}
+
 const three_stuck = `cottage.json --stuck Study --stuck Nursery --stuck "Living room"`
 
 test "valves that never moved aren't said to have swung" with scenarios {
@@ -53,6 +89,25 @@ test "a touchy valve that swings from end to end is brought to the step between"
       Extract: fan at 20%, tolerance ±5%
       Room     Target m³/h  Flow m³/h  Error  Valve  Result  Notes
       Kitchen         27.8       27.8   0.0%    3/4  ok      swung back and forth
+
+      """
+  })
+}
+
+test "a touchy valve that has no right step is given up on for swinging" with scenarios {
+  with_tool(() => {
+    extract = flat.system("Extract", flat.fan(min_speed: 20, max_speed: 20, start_speed: 20), [
+      flat.room("Kitchen", length: 1, target: 35, min_step: 2, max_step: 4),
+    ])
+    ended = flat.run([extract], "--touchy Kitchen")
+    expect ended.exit_code == 1 and ended.stdout == """
+      Flat: NOT BALANCED after 5 rounds
+
+      Extract: fan at 20%, tolerance ±5%
+      Room     Target m³/h  Flow m³/h   Error  Valve  Result  Notes
+      Kitchen         35.0       59.0  +68.6%    4/4  HIGH    swung back and forth
+      Abandoned, because the corrections kept swinging back and forth.
+      Left at the best measured settings that can still be reached.
 
       """
   })

@@ -135,6 +135,25 @@ test "a held valve that doesn't arrive is stuck" with scenarios {
   })
 }
 
+test "a room with an equals sign in its name can be held" with scenarios {
+  with_tool(() => {
+    extract = flat.system("Extract", flat.fan(min_speed: 10, max_speed: 12, start_speed: 12), [
+      flat.room("Store=2", length: 2, target: 15, min_step: 1, max_step: 2),
+    ])
+    ended = flat.run([extract], "--hold store=2=1")
+    expect ended.exit_code == 1 and ended.stdout == """
+      Flat: NOT BALANCED after 3 rounds
+
+      Extract: fan at 10%, tolerance ±5%
+      Room     Target m³/h  Flow m³/h   Error  Valve  Result  Notes
+      Store=2         15.0       19.5  +30.0%    1/2  HIGH    held, at its minimum step
+      Abandoned, because no better settings were found.
+      Left at the best measured settings that can still be reached.
+
+      """
+  })
+}
+
 test "a bad hold exits with 2, prints no sheet, and names the room" with scenarios {
   holds = each("Kitchen=5", "Kitchen=2 --hold Kitchen=3", "Kitchen=0", "Kitchen", "Kitchenette=2")
   with_tool(() => {

@@ -229,6 +229,16 @@ test "a mode isn't balanced if a valve has since jammed somewhere else" with sce
   })
 }
 
+test "no mode can be named Normal, in any letter case" with scenarios {
+  with_tool(() => {
+    extract = flat.system("Extract", flat.fan(min_speed: 10, max_speed: 10, start_speed: 10), [
+      flat.room("Kitchen", length: 2, target: 19.5, min_step: 1, max_step: 2),
+    ])
+    refused = flat.run([extract], modes: `{"name": "normal", "percent": 80}`)
+    expect refused.exit_code == 2 and refused.stdout == "" and refused.stderr.contains("Normal")
+  })
+}
+
 test "a bad mode exits with 2, and names the room" with scenarios {
   (mode, room) = each(
     (`{"name": "Boost", "targets": {"Attic": 40}}`, "Attic"),

@@ -21,6 +21,19 @@ test "a plan that can't be used exits with 2" with scenarios {
   })
 }
 
+test "two systems can't have a room of the same name, in any letter case" with scenarios {
+  with_tool(() => {
+    supply = flat.system("Supply", flat.fan(min_speed: 10, max_speed: 10, start_speed: 10), [
+      flat.room("KITCHEN", length: 2, target: 20, min_step: 1, max_step: 2),
+    ])
+    extract = flat.system("Extract", flat.fan(min_speed: 10, max_speed: 10, start_speed: 10), [
+      flat.room("Kitchen", length: 2, target: 19.5, min_step: 1, max_step: 2),
+    ])
+    refused = flat.run([supply, extract])
+    expect refused.exit_code == 2 and refused.stdout == "" and refused.stderr.contains("twice")
+  })
+}
+
 test "a name with a right-to-left mark is refused for that" with scenarios {
   with_tool(() => {
     supply = flat.system("Supply", flat.fan(min_speed: 5, max_speed: 16, start_speed: 12), [
