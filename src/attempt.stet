@@ -7,7 +7,7 @@ import ./measuring { Measurement }
 import ./plan { Flow }
 import ./settings { Settings }
 
-const max_reversals = 6
+const max_crossings = 6
 const max_tries_of_settings = 2
 const spare_returns = 3
 
@@ -78,13 +78,13 @@ pub spec fn is_true_reason(reason: Reason, system: System, past: History, stop: 
     :swinging => any room in system.rooms {
       past.has_swung(system, room) and not past.is_stuck(room.index)
     }
-    :no_better_settings => has_missed_twice(system, past)
+    :no_better_settings => was_off_target_twice(system, past)
     :unsteady | :out_of_rounds | :interrupted => false
   }
 }
 
 // Whether the same settings have been off target in two rounds.
-spec fn has_missed_twice(system: System, past: History) -> Bool {
+spec fn was_off_target_twice(system: System, past: History) -> Bool {
   any tried in past.rounds {
     past.rounds.count(round => {
       round.reached == tried.reached and not judging.every_room_is_within(system, round)
@@ -165,12 +165,12 @@ fn decide(system: System, past: History, previous: Correction?, stop: Reason?) -
 
   :steady(flows) = past.latest().readings else return :abandon(:unsteady)
   if stop is some(reason) { return :abandon(reason) }
-  if system.rooms.any(room => past.reversals(system, room) >= max_reversals) {
+  if system.rooms.any(room => past.crossing_count(system, room) >= max_crossings) {
     return :abandon(:swinging)
   }
 
   for rejected, correction in corrections_after(previous) {
-    invariant rejected == 0 or has_missed_twice(system, past)
+    invariant rejected == 0 or was_off_target_twice(system, past)
 
     proposed = corrected(system, past, flows, correction)
     if is_worth_trying(system, past, proposed) { return :move_to(proposed, correction) }
@@ -180,7 +180,7 @@ fn decide(system: System, past: History, previous: Correction?, stop: Reason?) -
 }
 
 fn is_worth_trying(system: System, past: History, settings: Settings) -> Bool {
-  claim result or has_missed_twice(system, past)
+  claim result or was_off_target_twice(system, past)
 
   tries = past.rounds.filter(round => round.reached == settings)
   tries.count(round => not judging.is_on_target(system, round)) < max_tries_of_settings
@@ -219,7 +219,7 @@ fn corrected(system: System, past: History, flows: [Flow], correction: Correctio
   full_gains = List.filled(system.rooms.size, 1.0)
   match correction {
     :eased => {
-      gains = system.rooms.map(room => eased_gain(past.reversals(system, room)))
+      gains = system.rooms.map(room => eased_gain(past.crossing_count(system, room)))
       correcting.propose(system, current, flows, travels, gains, is_fan_stuck)
     }
     :full => correcting.propose(system, current, flows, travels, full_gains, is_fan_stuck)
@@ -245,4 +245,4 @@ fn limited_travel(system: System, past: History, room: Room) -> Travel {
 }
 
 // Each swing makes a room's corrections gentler.
-fn eased_gain(reversals: Int) -> F64 { 1.0 / F64(max(reversals, 1)) }
+fn eased_gain(crossings: Int) -> F64 { 1.0 / F64(max(crossings, 1)) }

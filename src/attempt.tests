@@ -158,7 +158,7 @@ test "a system that's built to plan is balanced if it can be, though its rooms h
 
   // Only a room's sixth crossing is a reason to give up.
   expect judging.is_on_target(system, attempt.history.latest())
-    or system.rooms.any(room => attempt.history.reversals(system, room) >= 6)
+    or system.rooms.any(room => attempt.history.crossing_count(system, room) >= 6)
 }
 
 test "valves that may only go a step at a time get past settings that no one step improves" {

@@ -257,8 +257,8 @@ pub spec fn is_motor(home: House, system: Int, motor: Motor) -> Bool {
   0 <= system < home.systems.size and motor.is_on(home.systems[system])
 }
 
-pub spec fn Run.has_missed(self, system: Int, motor: Motor) -> Bool {
-  0 <= system < @attempts.size and @attempts[system].history.has_missed(motor)
+pub spec fn Run.failed_to_arrive(self, system: Int, motor: Motor) -> Bool {
+  0 <= system < @attempts.size and @attempts[system].history.failed_to_arrive(motor)
 }
 
 pub spec fn Run.stuck_elsewhere(self, system: Int, motor: Motor) -> Bool {
@@ -266,7 +266,7 @@ pub spec fn Run.stuck_elsewhere(self, system: Int, motor: Motor) -> Bool {
 }
 
 pub spec fn Run.has_stuck(self, system: Int, motor: Motor) -> Bool {
-  @has_missed(system, motor) or @stuck_elsewhere(system, motor)
+  @failed_to_arrive(system, motor) or @stuck_elsewhere(system, motor)
 }
 
 // Whether each held valve was at its step in every round, unless it has stuck.

@@ -25,7 +25,7 @@ pub fn History.latest(self) -> read Measurement {
 }
 
 // Whether a motor ended some round of this mode away from where it was sent.
-pub spec fn History.has_missed(self, motor: Motor) -> Bool {
+pub spec fn History.failed_to_arrive(self, motor: Motor) -> Bool {
   any round in @rounds {
     match motor {
       :fan => round.reached.speed != round.commanded.speed
@@ -35,7 +35,7 @@ pub spec fn History.has_missed(self, motor: Motor) -> Bool {
 }
 
 pub spec fn History.has_stuck(self, motor: Motor) -> Bool {
-  @has_missed(motor) or @stuck_elsewhere.has(motor)
+  @failed_to_arrive(motor) or @stuck_elsewhere.has(motor)
 }
 
 // A valve that has once failed to arrive isn't relied on again.
@@ -79,7 +79,7 @@ pub fn History.stuck_motor_count(self, system: System) -> Int {
 
 // How often a room has gone from too little air to too much, or back. If its valve is stuck or
 // held, that's put down to the fan and the other valves, and none of it counts.
-pub fn History.reversals(self, system: System, room: Room) -> Int {
+pub fn History.crossing_count(self, system: System, room: Room) -> Int {
   claim if @is_stuck(room.index) or room.held_step is not none { result == 0 }
 
   if @is_stuck(room.index) or room.is_held() { return 0 }
@@ -90,27 +90,30 @@ pub fn History.reversals(self, system: System, room: Room) -> Int {
 fn History.crossings(self, system: System, room: Room) -> List<Int> {
   claim result == range_list(0, @rounds.size).filter(number => @is_crossing(system, room, number))
 
-  var crossings = List<Int>(), last_miss: Level? = none
-  spec var missed_in = -1
+  var crossings = List<Int>(), last_side: Level? = none
+  spec var last_off_target = -1
   for number, round in @rounds {
     invariant crossings == range_list(0, number).filter(each => @is_crossing(system, room, each))
-    invariant -1 <= missed_in < number and @side(system, room, missed_in) == (last_miss else :ok)
-    invariant last_miss != :ok and (last_miss is none) == (missed_in == -1)
-    invariant every since in missed_in + 1..number { @side(system, room, since) == :ok }
+    invariant -1 <= last_off_target < number
+      and @side(system, room, last_off_target) == (last_side else :ok)
+    invariant last_side != :ok and (last_side is none) == (last_off_target == -1)
+    invariant every since in last_off_target + 1..number { @side(system, room, since) == :ok }
 
     :steady(flows) = round.readings else continue
     level = judging.level(flows[room.index], room.target, system.tolerance)
     if level == :ok { continue }
-    if last_miss is some(before) and before != level { crossings.push(number) }
-    last_miss = level
-    spec missed_in = number
+    if last_side is some(before) and before != level { crossings.push(number) }
+    last_side = level
+    spec last_off_target = number
   }
 
   crossings
 }
 
-// One reversal is just an overshoot.
-pub fn History.has_swung(self, system: System, room: Room) -> Bool { @reversals(system, room) >= 2 }
+// One crossing is just an overshoot.
+pub fn History.has_swung(self, system: System, room: Room) -> Bool {
+  @crossing_count(system, room) >= 2
+}
 
 // How many steps a correction may move a room's valve, or none if it hasn't crossed twice.
 pub fn History.max_move(self, system: System, room: Room) -> Size? {

@@ -41,13 +41,13 @@ test "a valve is still stuck after it has been told to stay where it is" {
   expect history.is_stuck(1) and not history.is_stuck(0)
 }
 
-fn reversals_in(flows: [Flow]) -> Int {
+fn crossings_in(flows: [Flow]) -> Int {
   extract = cottage().systems[1]
   history = History { rounds: flows.map(flow => bathroom_round(30, 30, flow)) }
-  history.reversals(extract, extract.rooms[1])
+  history.crossing_count(extract, extract.rooms[1])
 }
 
-test reversals_in {
+test crossings_in {
   [70, 60, 55]     => 0
   [51, 49, 51, 49] => 0
   [70, 40]         => 1

@@ -77,12 +77,13 @@ pub fn balance(home: House, max_rounds: Int, pace: Pace, on_round: fn(Progress))
     balancing.balance.calls[1 + mode].result is some(own) and run.has_findings_of(own)
   }
 
-  // In every mode, a motor counts as stuck exactly if it missed in some round of any mode.
+  // In every mode, a motor counts as stuck exactly if it failed to arrive in some round of any
+  // mode.
   claim every at: Int, motor: Motor {
     if is_motor(home, at, motor) {
-      has_missed = has_missed_anywhere(result.normal, result.others, at, motor)
-      result.normal.has_stuck(at, motor) == has_missed
-        and every run in result.others { run.has_stuck(at, motor) == has_missed }
+      failed_to_arrive = failed_to_arrive_anywhere(result.normal, result.others, at, motor)
+      result.normal.has_stuck(at, motor) == failed_to_arrive
+        and every run in result.others { run.has_stuck(at, motor) == failed_to_arrive }
     }
   }
 
@@ -110,10 +111,11 @@ pub fn balance(home: House, max_rounds: Int, pace: Pace, on_round: fn(Progress))
 
     invariant every at: Int, motor: Motor {
       if is_motor(home, at, motor) {
-        has_missed = has_missed_anywhere(normal, others, at, motor)
-        (others.last() else normal).has_stuck(at, motor) == has_missed and every run in others {
-          if run.has_stuck(at, motor) { has_missed }
-        }
+        failed_to_arrive = failed_to_arrive_anywhere(normal, others, at, motor)
+        (others.last() else normal).has_stuck(at, motor) == failed_to_arrive
+          and every run in others {
+            if run.has_stuck(at, motor) { failed_to_arrive }
+          }
       }
     }
 
@@ -138,6 +140,7 @@ pub fn balance(home: House, max_rounds: Int, pace: Pace, on_round: fn(Progress))
   Visit { normal, others }
 }
 
-spec fn has_missed_anywhere(normal: Run, others: [Run], system: Int, motor: Motor) -> Bool {
-  normal.has_missed(system, motor) or any run in others { run.has_missed(system, motor) }
+spec fn failed_to_arrive_anywhere(normal: Run, others: [Run], system: Int, motor: Motor) -> Bool {
+  normal.failed_to_arrive(system, motor)
+    or any run in others { run.failed_to_arrive(system, motor) }
 }
