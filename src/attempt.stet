@@ -76,7 +76,7 @@ pub spec fn is_true_reason(reason: Reason, system: System, past: History, stop: 
   if stop is some(cause) { return reason == cause }
   match reason {
     :swinging => any room in system.rooms {
-      past.has_swung(system, room) and not past.is_stuck(room.index)
+      past.has_swung(system, room) and not past.is_stuck(:valve(room.index))
     }
     :no_better_settings => was_off_target_twice(system, past)
     :unsteady | :out_of_rounds | :interrupted => false
@@ -214,7 +214,7 @@ fn corrected(system: System, past: History, flows: [Flow], correction: Correctio
   }
 
   current = past.latest().reached
-  is_fan_stuck = past.is_fan_stuck()
+  is_fan_stuck = past.is_stuck(:fan)
   travels = system.rooms.map(room => limited_travel(system, past, room))
   full_gains = List.filled(system.rooms.size, 1.0)
   match correction {
@@ -233,7 +233,7 @@ fn corrected(system: System, past: History, flows: [Flow], correction: Correctio
 
 // A valve that's stuck or held stays where it is.
 fn unlimited_travel(past: History, room: Room) -> Travel {
-  is_fixed = past.is_stuck(room.index) or room.is_held()
+  is_fixed = past.is_stuck(:valve(room.index)) or room.is_held()
   if is_fixed { Travel.fixed(past.latest().reached.steps[room.index]) } else { Travel.full(room) }
 }
 

@@ -101,7 +101,7 @@ fn first_settings(system: System, found: Settings, previous: read Run?) -> Setti
 
   steps = system.rooms.map(room => {
     at = room.index
-    is_stuck = previous is some(run) and run.attempts[system.index].history.is_stuck(at)
+    is_stuck = previous is some(run) and run.attempts[system.index].history.is_stuck(:valve(at))
     if room.held_step is some(step) and not is_stuck { step } else { found.steps[at] }
   })
 

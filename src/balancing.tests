@@ -49,7 +49,7 @@ test "a stuck valve leaves only its own room off target" (seed: u8) {
 
 test "a valve that starts late isn't taken for a stuck one" {
   run = run_on(cottage(), [("Study", :sticky)])
-  expect run.is_balanced(cottage()) and not run.attempts[0].history.is_stuck(1)
+  expect run.is_balanced(cottage()) and not run.attempts[0].history.is_stuck(:valve(1))
 }
 
 test "a touchy valve's swings are calmed, or else given up on" {
@@ -88,7 +88,7 @@ test "a fan that jams on the way back isn't sent there again" {
   run = run_with(cottage(), [Breakdown { system: 1, motor: :fan, from_round: 3 }], 2)
   rounds = run.attempts[1].history.rounds
   expect rounds[2].commanded == rounds[0].reached and rounds[2].reached.speed != 50
-  expect run.rounds == 3 and run.attempts[1].history.is_fan_stuck()
+  expect run.rounds == 3 and run.attempts[1].history.is_stuck(:fan)
 }
 
 test "a fan that never moves is worked around, and doesn't use up the rounds" {
@@ -117,7 +117,7 @@ test "a mode starts where the last one ended, and leaves its stuck motors alone"
     }
 
     supply = night.attempts[0].history
-    expect supply.is_stuck(1) and supply.rounds.all(round => round.commanded.steps[1] == 50)
+    expect supply.is_stuck(:valve(1)) and supply.rounds.all(round => round.commanded.steps[1] == 50)
     expect reasons(night)[1] is none and night.attempts[1].history.latest().reached.speed < 40
   }
 }

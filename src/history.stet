@@ -38,21 +38,15 @@ pub spec fn History.has_stuck(self, motor: Motor) -> Bool {
   @failed_to_arrive(motor) or @stuck_elsewhere.has(motor)
 }
 
-// A valve that has once failed to arrive isn't relied on again.
-pub fn History.is_stuck(self, room: Size) -> Bool {
-  claim result == @has_stuck(:valve(room))
+// A motor that has once failed to arrive isn't relied on again.
+pub fn History.is_stuck(self, motor: Motor) -> Bool {
+  claim result == @has_stuck(motor)
 
-  // A valve that isn't where it was last sent never passes for a sound one.
-  claim result or @latest().reached.steps[room] == @latest().commanded.steps[room]
+  // A motor that isn't where it was last sent never passes for a sound one.
+  claim result or @latest().reached.position(motor) == @latest().commanded.position(motor)
 
-  @rounds.any(round => round.reached.steps[room] != round.commanded.steps[room])
-    or @stuck_elsewhere.has(:valve(room))
-}
-
-pub fn History.is_fan_stuck(self) -> Bool {
-  claim result == @has_stuck(:fan)
-
-  @rounds.any(round => round.reached.speed != round.commanded.speed) or @stuck_elsewhere.has(:fan)
+  @rounds.any(round => round.reached.position(motor) != round.commanded.position(motor))
+    or @stuck_elsewhere.has(motor)
 }
 
 // Takes note of the motors that another mode's history of this system knows to be stuck.
@@ -63,26 +57,21 @@ pub fn History.note_stuck_motors(edit self, system: System, other: History) {
       == ((old @stuck_elsewhere).has(motor) or (motor.is_on(system) and other.has_stuck(motor)))
   }
 
-  if other.is_fan_stuck() { @stuck_elsewhere.add(:fan) }
-  for at in 0..system.rooms.size {
-    if other.is_stuck(at) { @stuck_elsewhere.add(:valve(at)) }
-  }
+  @stuck_elsewhere.extend(Motor.all_on(system).filter(motor => other.is_stuck(motor)))
 }
 
 pub fn History.stuck_motor_count(self, system: System) -> Int {
-  claim result
-    == range_list(0, system.rooms.size).count(at => @is_stuck(at))
-      + if @is_fan_stuck() { 1 } else { 0 }
+  claim result == Motor.all_on(system).count(motor => @has_stuck(motor))
 
-  system.rooms.count(room => @is_stuck(room.index)) + if @is_fan_stuck() { 1 } else { 0 }
+  Motor.all_on(system).count(motor => @is_stuck(motor))
 }
 
 // How often a room has gone from too little air to too much, or back. If its valve is stuck or
 // held, that's put down to the fan and the other valves, and none of it counts.
 pub fn History.crossing_count(self, system: System, room: Room) -> Int {
-  claim if @is_stuck(room.index) or room.held_step is not none { result == 0 }
+  claim if @is_stuck(:valve(room.index)) or room.held_step is not none { result == 0 }
 
-  if @is_stuck(room.index) or room.is_held() { return 0 }
+  if @is_stuck(:valve(room.index)) or room.is_held() { return 0 }
   @crossings(system, room).size
 }
 
@@ -200,9 +189,9 @@ pub fn History.can_reach(self, settings: Settings) -> Bool {
   require settings.steps.size == @latest().reached.steps.size
   claim result == @allows(settings)
 
-  if settings.speed != @latest().reached.speed and @is_fan_stuck() { return false }
+  if settings.speed != @latest().reached.speed and @is_stuck(:fan) { return false }
   for at, step in @latest().reached.steps {
-    if settings.steps[at] != step and @is_stuck(at) { return false }
+    if settings.steps[at] != step and @is_stuck(:valve(at)) { return false }
   }
 
   true
@@ -219,16 +208,16 @@ pub fn History.can_restore(self, round: Measurement) -> Bool {
 // Returns the latest round's settings, but with each stuck motor staying where it is `now`.
 pub fn History.way_back(self, now: Settings) -> Settings {
   spec left = @latest().reached
-  claim result.speed == if @is_fan_stuck() { now.speed } else { left.speed }
+  claim result.speed == if @is_stuck(:fan) { now.speed } else { left.speed }
   claim result.steps.size == left.steps.size
   claim every at, step in result.steps {
-    step == if @is_stuck(at) { now.steps[at] } else { left.steps[at] }
+    step == if @is_stuck(:valve(at)) { now.steps[at] } else { left.steps[at] }
   }
 
   var settings = @latest().reached
-  if @is_fan_stuck() { settings.speed = now.speed }
+  if @is_stuck(:fan) { settings.speed = now.speed }
   for at in 0..settings.steps.size {
-    if @is_stuck(at) { settings.steps[at] = now.steps[at] }
+    if @is_stuck(:valve(at)) { settings.steps[at] = now.steps[at] }
   }
 
   settings

@@ -38,7 +38,7 @@ test "a round from before the fan jammed at another speed can't be the best" {
 
 test "a valve is still stuck after it has been told to stay where it is" {
   history = History { rounds: [bathroom_round(30, 50, 70), bathroom_round(50, 50, 70)] }
-  expect history.is_stuck(1) and not history.is_stuck(0)
+  expect history.is_stuck(:valve(1)) and not history.is_stuck(:valve(0))
 }
 
 fn crossings_in(flows: [Flow]) -> Int {
@@ -80,6 +80,6 @@ test "a motor that stuck in another mode is stuck here, and its room hasn't swun
   var jammed = bathroom_round(20, 30, 50)
   jammed.reached.speed = 70
   here.note_stuck_motors(extract, History(jammed))
-  expect here.is_stuck(1) and here.is_fan_stuck() and here.stuck_motor_count(extract) == 2
+  expect here.is_stuck(:valve(1)) and here.is_stuck(:fan) and here.stuck_motor_count(extract) == 2
   expect here.rounds.size == 3 and not here.has_swung(extract, extract.rooms[1])
 }

@@ -151,14 +151,14 @@ fn section(system: System, attempt: Attempt, standing: Standing) -> Text {
 }
 
 fn heading(system: System, past: History) -> Text {
-  claim if past.is_fan_stuck() {
+  claim if past.is_stuck(:fan) {
     result.starts_with("{system.name}: fan stuck at {past.latest().reached.speed}%")
   } else {
     result.starts_with("{system.name}: fan at {past.latest().reached.speed}%")
   }
 
   speed = past.latest().reached.speed
-  fan = if past.is_fan_stuck() { "fan stuck" } else { "fan" }
+  fan = if past.is_stuck(:fan) { "fan stuck" } else { "fan" }
   "{system.name}: {fan} at {speed}%, tolerance ±{system.tolerance}%\n"
 }
 
@@ -216,7 +216,8 @@ fn row(system: System, room: Room, past: History) -> List<Text> {
 
   // The step is where the valve was found, and not where it was sent.
   claim result[4] == "{latest.reached.steps[room.index]}/{room.max_step}"
-  claim (result.size > 6 and result[6].starts_with("valve stuck")) == past.is_stuck(room.index)
+  claim (result.size > 6 and result[6].starts_with("valve stuck"))
+    == past.is_stuck(:valve(room.index))
 
   // Only "valve stuck" comes before "held".
   claim (room.held_step is not none)
@@ -224,14 +225,14 @@ fn row(system: System, room: Room, past: History) -> List<Text> {
       and (result[6].starts_with("held") or result[6].starts_with("valve stuck, held")))
 
   // A room whose valve is stuck or held is never said to have swung.
-  claim if past.is_stuck(room.index) or room.held_step is not none {
+  claim if past.is_stuck(:valve(room.index)) or room.held_step is not none {
     not result[6].contains("swung")
   }
 
   step = past.latest().reached.steps[room.index]
   valve = "{step}/{room.max_step}"
   var cells: List<Text> = [room.name, "{room.target}"], notes = List<Str>()
-  if past.is_stuck(room.index) { notes.push("valve stuck") }
+  if past.is_stuck(:valve(room.index)) { notes.push("valve stuck") }
   if room.is_held() { notes.push("held") }
   if step < room.min_step { notes.push("below its minimum step") }
   if past.has_swung(system, room) { notes.push("swung back and forth") }

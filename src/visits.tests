@@ -117,7 +117,7 @@ test "a held valve that sticks is left where it is, in every later mode too" {
   slipping = Breakdown { system: 1, motor: :valve(1), from_round, slips_to: [33] }
   with Rig = UnreliableRig(home, [slipping]) {
     visit = balance(home, 2, Pace.start(1), _ => {})
-    expect visit.normal.attempts[1].history.is_stuck(1)
+    expect visit.normal.attempts[1].history.is_stuck(:valve(1))
     expect commands_to("Bathroom")
       == List.filled(from_round, 40) + List.filled(visit.rounds() - from_round, 33)
   }
