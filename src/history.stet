@@ -1,4 +1,5 @@
-// What one mode's rounds so far show about one duct system.
+// What one mode's rounds so far show about one duct system: which motors are stuck, whether the
+// holds were kept, which rooms have swung, and which settings were best.
 import ./house { Room, System }
 import ./judging { Level }
 import ./measuring { Measurement }
@@ -23,6 +24,8 @@ pub fn History.latest(self) -> read Measurement {
 
   @rounds[@rounds.size - 1]
 }
+
+// ---- Stuck motors, and the settings that they still allow
 
 // Whether a motor ended some round of this mode away from where it was sent.
 pub spec fn History.failed_to_arrive(self, motor: Motor) -> Bool {
@@ -66,13 +69,78 @@ pub fn History.stuck_motor_count(self, system: System) -> Int {
   Motor.all_on(system).count(motor => @is_stuck(motor))
 }
 
-// How often a room has gone from too little air to too much, or back. If its valve is stuck or
-// held, that's put down to the fan and the other valves, and none of it counts.
-pub fn History.crossing_count(self, system: System, room: Room) -> Int {
-  claim if @is_stuck(:valve(room.index)) or room.held_step is not none { result == 0 }
+// Whether some settings have every stuck motor where the latest round found it.
+pub spec fn History.allows(self, settings: Settings) -> Bool {
+  now = @rounds[@rounds.size - 1].reached
+  (settings.speed == now.speed or not @has_stuck(:fan)) and every at, step in now.steps {
+    if settings.steps.get(at) != step { not @has_stuck(:valve(at)) }
+  }
+}
 
-  if @is_stuck(:valve(room.index)) or room.is_held() { return 0 }
-  @crossings(system, room).size
+pub fn History.can_reach(self, settings: Settings) -> Bool {
+  require settings.steps.size == @latest().reached.steps.size
+  claim result == @allows(settings)
+
+  if settings.speed != @latest().reached.speed and @is_stuck(:fan) { return false }
+  for at, step in @latest().reached.steps {
+    if settings.steps[at] != step and @is_stuck(:valve(at)) { return false }
+  }
+
+  true
+}
+
+// Returns the latest round's settings, but with each stuck motor staying where it is `now`.
+pub fn History.way_back(self, now: Settings) -> Settings {
+  spec left = @latest().reached
+  claim result.speed == if @is_stuck(:fan) { now.speed } else { left.speed }
+  claim result.steps.size == left.steps.size
+  claim every at, step in result.steps {
+    step == if @is_stuck(:valve(at)) { now.steps[at] } else { left.steps[at] }
+  }
+
+  var settings = @latest().reached
+  if @is_stuck(:fan) { settings.speed = now.speed }
+  for at in 0..settings.steps.size {
+    if @is_stuck(:valve(at)) { settings.steps[at] = now.steps[at] }
+  }
+
+  settings
+}
+
+// ---- Holds
+
+// Whether some settings have every held valve at its step, apart from any that has stuck.
+pub spec fn History.fits_holds(self, system: System, settings: Settings) -> Bool {
+  every at, room in system.rooms {
+    if room.held_step is some(step) { settings.steps.get(at) == step or @has_stuck(:valve(at)) }
+  }
+}
+
+pub spec fn History.keeps_holds(self, system: System) -> Bool {
+  every round in @rounds { @fits_holds(system, round.reached) }
+}
+
+// ---- Swings
+
+// Whether a round had a room LOW or HIGH. One with no readings had neither.
+spec fn History.side(self, system: System, room: Room, number: Int) -> Level {
+  if @rounds.get(number) is some(round)
+      and round.readings is :steady(flows)
+      and flows.get(room.index) is some(flow)
+      and not judging.is_within(flow, room.target, system.tolerance) {
+    if judging.is_low(flow, room.target, system.tolerance) { :low } else { :high }
+  } else {
+    :ok
+  }
+}
+
+// Whether a round had a room off target, on the other side from the last round that did.
+spec fn History.is_crossing(self, system: System, room: Room, number: Int) -> Bool {
+  @side(system, room, number) != :ok and any earlier in 0..number {
+    @side(system, room, earlier) != :ok
+      and @side(system, room, earlier) != @side(system, room, number)
+      and every between in earlier + 1..number { @side(system, room, between) == :ok }
+  }
 }
 
 // The rounds that had a room off target, on the other side from the last round that did.
@@ -99,47 +167,18 @@ fn History.crossings(self, system: System, room: Room) -> List<Int> {
   crossings
 }
 
+// How often a room has gone from too little air to too much, or back. If its valve is stuck or
+// held, that's put down to the fan and the other valves, and none of it counts.
+pub fn History.crossing_count(self, system: System, room: Room) -> Int {
+  claim if @is_stuck(:valve(room.index)) or room.held_step is not none { result == 0 }
+
+  if @is_stuck(:valve(room.index)) or room.is_held() { return 0 }
+  @crossings(system, room).size
+}
+
 // One crossing is just an overshoot.
 pub fn History.has_swung(self, system: System, room: Room) -> Bool {
   @crossing_count(system, room) >= 2
-}
-
-// How many steps a correction may move a room's valve, or none if it hasn't crossed twice.
-pub fn History.max_move(self, system: System, room: Room) -> Size? {
-  claim every distance: Int {
-    @allows_move(system, room, distance) == (distance <= (result else distance))
-  }
-
-  [.., earlier, later] = @crossings(system, room) else return none
-  var largest = 0
-  for number in earlier..later {
-    from = @rounds[number].reached.steps[room.index]
-    to = @rounds[number + 1].reached.steps[room.index]
-    largest = max(largest, (to - from).abs())
-  }
-
-  max(largest / 2, 1)
-}
-
-// Whether a round had a room LOW or HIGH. One with no readings had neither.
-spec fn History.side(self, system: System, room: Room, number: Int) -> Level {
-  if @rounds.get(number) is some(round)
-      and round.readings is :steady(flows)
-      and flows.get(room.index) is some(flow)
-      and not judging.is_within(flow, room.target, system.tolerance) {
-    if judging.is_low(flow, room.target, system.tolerance) { :low } else { :high }
-  } else {
-    :ok
-  }
-}
-
-// Whether a round had a room off target, on the other side from the last round that did.
-spec fn History.is_crossing(self, system: System, room: Room, number: Int) -> Bool {
-  @side(system, room, number) != :ok and any earlier in 0..number {
-    @side(system, room, earlier) != :ok
-      and @side(system, room, earlier) != @side(system, room, number)
-      and every between in earlier + 1..number { @side(system, room, between) == :ok }
-  }
 }
 
 spec fn History.step_in(self, room: Room, number: Int) -> Int {
@@ -166,36 +205,24 @@ pub spec fn History.fits_swings(self, system: System, settings: Settings) -> Boo
   }
 }
 
-// Whether some settings have every held valve at its step, apart from any that has stuck.
-pub spec fn History.fits_holds(self, system: System, settings: Settings) -> Bool {
-  every at, room in system.rooms {
-    if room.held_step is some(step) { settings.steps.get(at) == step or @has_stuck(:valve(at)) }
-  }
-}
-
-pub spec fn History.keeps_holds(self, system: System) -> Bool {
-  every round in @rounds { @fits_holds(system, round.reached) }
-}
-
-// Whether some settings have every stuck motor where the latest round found it.
-pub spec fn History.allows(self, settings: Settings) -> Bool {
-  now = @rounds[@rounds.size - 1].reached
-  (settings.speed == now.speed or not @has_stuck(:fan)) and every at, step in now.steps {
-    if settings.steps.get(at) != step { not @has_stuck(:valve(at)) }
-  }
-}
-
-pub fn History.can_reach(self, settings: Settings) -> Bool {
-  require settings.steps.size == @latest().reached.steps.size
-  claim result == @allows(settings)
-
-  if settings.speed != @latest().reached.speed and @is_stuck(:fan) { return false }
-  for at, step in @latest().reached.steps {
-    if settings.steps[at] != step and @is_stuck(:valve(at)) { return false }
+// How many steps a correction may move a room's valve, or none if it hasn't crossed twice.
+pub fn History.max_move(self, system: System, room: Room) -> Size? {
+  claim every distance: Int {
+    @allows_move(system, room, distance) == (distance <= (result else distance))
   }
 
-  true
+  [.., earlier, later] = @crossings(system, room) else return none
+  var largest = 0
+  for number in earlier..later {
+    from = @rounds[number].reached.steps[room.index]
+    to = @rounds[number + 1].reached.steps[room.index]
+    largest = max(largest, (to - from).abs())
+  }
+
+  max(largest / 2, 1)
 }
+
+// ---- The best settings
 
 // A round can be gone back to if it has readings, and had every stuck motor where it is now.
 pub fn History.can_restore(self, round: Measurement) -> Bool {
@@ -203,24 +230,6 @@ pub fn History.can_restore(self, round: Measurement) -> Bool {
   claim result == (round.readings is :steady(_) and @allows(round.reached))
 
   round.readings is :steady(_) and @can_reach(round.reached)
-}
-
-// Returns the latest round's settings, but with each stuck motor staying where it is `now`.
-pub fn History.way_back(self, now: Settings) -> Settings {
-  spec left = @latest().reached
-  claim result.speed == if @is_stuck(:fan) { now.speed } else { left.speed }
-  claim result.steps.size == left.steps.size
-  claim every at, step in result.steps {
-    step == if @is_stuck(:valve(at)) { now.steps[at] } else { left.steps[at] }
-  }
-
-  var settings = @latest().reached
-  if @is_stuck(:fan) { settings.speed = now.speed }
-  for at in 0..settings.steps.size {
-    if @is_stuck(:valve(at)) { settings.steps[at] = now.steps[at] }
-  }
-
-  settings
 }
 
 // Returns the best round that can be gone back to. A tie goes to the later one, to save a move.
