@@ -1,10 +1,10 @@
 import ./plan { Speed }
-import ./samples { cottage }
+import ./samples { cottage_supply }
 
 type CottageStep = Int where 1 <= it <= 50
 
 fn supply_flows(speed: Int, steps: [Int]) -> List<F64> {
-  supply = cottage().systems[0]
+  supply = cottage_supply()
   Network(supply).flows(speed, supply.rooms.map(room => opening(room, steps[room.index])))
 }
 

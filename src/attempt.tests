@@ -1,8 +1,8 @@
 import ./house { House }
 import ./plan { Flow, Step }
-import ./samples { bathroom_round, cottage, cottage_json, exact_flows, holding }
-
-fn extract() -> System { cottage().systems[1] }
+import ./samples {
+  bathroom_round, cottage, cottage_extract, cottage_json, exact_flows, extract_index, holding,
+}
 
 // An attempt whose rounds had the bathroom at these steps and flows.
 fn after(rounds: [(Step, Flow?)]) -> Attempt {
@@ -14,13 +14,14 @@ fn after(rounds: [(Step, Flow?)]) -> Attempt {
 
 test "a system that's on target is left alone" {
   var attempt = after([(30, 51)])
-  expect attempt.next_settings(extract(), :interrupted) is none and attempt.abandoned is none
+  expect attempt.next_settings(cottage_extract(), :interrupted) is none
+    and attempt.abandoned is none
 }
 
 test "the same error gets a smaller correction once the room has swung" {
   var calm = after([(40, 70)]), swung = after([(45, 80), (20, 30), (40, 70)])
-  expect calm.next_settings(extract(), none) is some(full)
-    and swung.next_settings(extract(), none) is some(gentle)
+  expect calm.next_settings(cottage_extract(), none) is some(full)
+    and swung.next_settings(cottage_extract(), none) is some(gentle)
     and full.steps[1] < gentle.steps[1] < 40
 }
 
@@ -37,22 +38,22 @@ const six_crossings: List<(Step, Flow?)> = [
 
 test "a room that keeps swinging is given up on, and the best settings are put back" {
   var attempt = after(six_crossings)
-  expect attempt.next_settings(extract(), none) == bathroom_round(33, 33, 55).reached
+  expect attempt.next_settings(cottage_extract(), none) == bathroom_round(33, 33, 55).reached
   expect attempt.abandoned == :swinging
 
   attempt.record(bathroom_round(33, 33, 55))
-  expect attempt.next_settings(extract(), :out_of_rounds) is none
+  expect attempt.next_settings(cottage_extract(), :out_of_rounds) is none
   expect attempt.abandoned == :swinging
 }
 
 test "crossings from before a valve stuck are no reason to give up" {
   var attempt = after(six_crossings[..6])
   attempt.record(bathroom_round(45, 38, 66))
-  expect attempt.next_settings(extract(), none) is not none and attempt.abandoned is none
+  expect attempt.next_settings(cottage_extract(), none) is not none and attempt.abandoned is none
 }
 
 test "a held room's crossings aren't swings, and the fan corrects it" {
-  system = holding(cottage(), ["Bathroom=30"]).systems[1]
+  system = holding(cottage(), ["Bathroom=30"]).systems[extract_index]
   var attempt = after(six_crossings.map(((_, flow)) => (Step(30), flow)))
   attempt.record(bathroom_round(30, 30, 40))
   expect attempt.next_settings(system, none) is some(next)
@@ -63,39 +64,40 @@ test "a held room's crossings aren't swings, and the fan corrects it" {
 
 test "a system keeps its reason if the valve that swung then jams on the way back" {
   var attempt = after(six_crossings)
-  _ = attempt.next_settings(extract(), none)
+  _ = attempt.next_settings(cottage_extract(), none)
   attempt.record(bathroom_round(33, 38, 66))
-  expect attempt.next_settings(extract(), none) is none and attempt.abandoned == :swinging
-  expect not attempt.history.has_swung(extract(), extract().rooms[1])
+  expect attempt.next_settings(cottage_extract(), none) is none and attempt.abandoned == :swinging
+  expect not attempt.history.has_swung(cottage_extract(), cottage_extract().rooms[1])
 }
 
 test "a system that's reopened is corrected again, unless its room has crossed six times" {
   var attempt = after([(40, 55), (20, 30)])
-  _ = attempt.next_settings(extract(), :out_of_rounds)
+  _ = attempt.next_settings(cottage_extract(), :out_of_rounds)
   attempt.record(bathroom_round(40, 40, 55))
   attempt.reopen()
-  expect attempt.next_settings(extract(), none) is some(settings) and settings.steps[1] < 40
+  expect attempt.next_settings(cottage_extract(), none) is some(settings) and settings.steps[1] < 40
   expect attempt.abandoned is none and attempt.returns == 0
 
   var swung = after(six_crossings)
-  _ = swung.next_settings(extract(), :out_of_rounds)
+  _ = swung.next_settings(cottage_extract(), :out_of_rounds)
   swung.reopen()
-  _ = swung.next_settings(extract(), none)
+  _ = swung.next_settings(cottage_extract(), none)
   expect swung.abandoned == :swinging
 }
 
 test "an unsteady system goes back to settings that were measured, if there are any" {
   var once_steady = after([(50, 70), (30, none)]), never_steady = after([(50, none)])
-  expect once_steady.next_settings(extract(), none) == bathroom_round(50, 50, 70).reached
-  expect never_steady.next_settings(extract(), none) is none
+  expect once_steady.next_settings(cottage_extract(), none) == bathroom_round(50, 50, 70).reached
+  expect never_steady.next_settings(cottage_extract(), none) is none
   expect once_steady.abandoned == :unsteady and never_steady.abandoned == :unsteady
 }
 
 test "a valve that jams on the way back isn't sent there again" {
   var attempt = after([(40, 55), (20, 30)])
-  expect attempt.next_settings(extract(), :out_of_rounds) == bathroom_round(40, 40, 55).reached
+  expect attempt.next_settings(cottage_extract(), :out_of_rounds)
+    == bathroom_round(40, 40, 55).reached
   attempt.record(bathroom_round(40, 20, 30))
-  expect attempt.next_settings(extract(), :out_of_rounds) is none
+  expect attempt.next_settings(cottage_extract(), :out_of_rounds) is none
 }
 
 type CoarseStep = Int where 3 <= it <= 10
@@ -109,7 +111,7 @@ fn coarse_extract(targets: [Flow]) -> System {
     written = written.replace(before, "{targets[at]}" + `, "min_step": 0, "max_step": 10`)
   }
 
-  House.parse(written).systems[1]
+  House.parse(written).systems[extract_index]
 }
 
 fn exact_round(system: System, settings: Settings) -> Measurement {

@@ -1,9 +1,11 @@
-import json
 import sim
 import ./house { Room }
 import ./plan { Flow, Speed }
 import ./rig { Rig }
-import ./samples { cottage, cottage_json, cottage_with, cottage_with_modes, holding, simulated }
+import ./samples {
+  cottage, cottage_plan, cottage_supply, cottage_with_modes, cottage_with_tolerance, extract_index,
+  holding, house_from, reasons, simulated, supply_index,
+}
 import ./settings { Motor }
 import ./simulator { FaultKind }
 import ./unreliable { Breakdown, Position, UnreliableRig, true_flows }
@@ -20,8 +22,6 @@ fn run_on(
     balance(home, max_rounds, pace, _ => {})
   }
 }
-
-fn reasons(run: Run) -> List<Reason?> { run.attempts.map(each => each.abandoned) }
 
 test "the cottage is balanced in a few rounds, however it was built" (seed: u8) {
   run = run_on(cottage(), seed: seed)
@@ -43,26 +43,26 @@ test "the systems are measured side by side" {
 test "a stuck valve leaves only its own room off target" (seed: u8) {
   run = run_on(cottage(), [("Study", :stuck)], seed: seed)
   expect reasons(run) == [:no_better_settings, none] and not run.is_balanced(cottage())
-  expect run.attempts[0].history.latest().readings is :steady(flows)
-    and judging.rooms_off_target(cottage().systems[0], flows) == [1]
+  expect run.attempts[supply_index].history.latest().readings is :steady(flows)
+    and judging.rooms_off_target(cottage_supply(), flows) == [1]
 }
 
 test "a valve that starts late isn't taken for a stuck one" {
   run = run_on(cottage(), [("Study", :sticky)])
-  expect run.is_balanced(cottage()) and not run.attempts[0].history.is_stuck(:valve(1))
+  expect run.is_balanced(cottage()) and not run.attempts[supply_index].history.is_stuck(:valve(1))
 }
 
 test "a touchy valve's swings are calmed, or else given up on" {
-  supply = cottage().systems[0]
+  supply = cottage_supply()
   calmed = run_on(cottage(), [("Study", :touchy)], seed: 2)
   expect calmed.is_balanced(cottage())
-  expect calmed.attempts[0].history.has_swung(supply, supply.rooms[1])
+  expect calmed.attempts[supply_index].history.has_swung(supply, supply.rooms[1])
   expect run_on(cottage(), [("Study", :touchy)], seed: 0).is_balanced(cottage())
   expect reasons(run_on(cottage(), [("Study", :touchy)], seed: 83)) == [:swinging, none]
 }
 
 test "a sound house isn't given up on because its eased correction changes nothing" {
-  home = cottage_with(`_percent": 5`, `_percent": 3`)
+  home = cottage_with_tolerance(3)
   expect run_on(home, seed: 74).is_balanced(home)
 }
 
@@ -85,25 +85,31 @@ fn run_with(home: House, breakdowns: [Breakdown], max_rounds: Int) -> Run {
 
 test "a fan that jams on the way back isn't sent there again" {
   // The second round is worse than the first, and has another speed.
-  run = run_with(cottage(), [Breakdown { system: 1, motor: :fan, from_round: 3 }], 2)
-  rounds = run.attempts[1].history.rounds
+  run = run_with(cottage(), [Breakdown { system: extract_index, motor: :fan, from_round: 3 }], 2)
+  rounds = run.attempts[extract_index].history.rounds
   expect rounds[2].commanded == rounds[0].reached and rounds[2].reached.speed != 50
-  expect run.rounds == 3 and run.attempts[1].history.is_stuck(:fan)
+  expect run.rounds == 3 and run.attempts[extract_index].history.is_stuck(:fan)
 }
 
 test "a fan that never moves is worked around, and doesn't use up the rounds" {
-  run = run_with(cottage(), [Breakdown { system: 1, motor: :fan, from_round: 1 }], 1000)
-  expect run.attempts[1].history.rounds[2..].all(round => round.commanded.speed == 50)
-  expect reasons(run)[1] != :out_of_rounds
+  run = run_with(cottage(), [Breakdown { system: extract_index, motor: :fan, from_round: 1 }], 1000)
+  expect run.attempts[extract_index].history.rounds[2..].all(round => round.commanded.speed == 50)
+  expect reasons(run)[extract_index] != :out_of_rounds
 }
 
 test "a valve that slips on every way back doesn't keep the run going" {
   // Wherever this valve lands, the best round has the other valves where they've just left.
-  slipping = Breakdown { system: 1, motor: :valve(0), from_round: 2, slips_to: [10, 25] }
+  slipping = Breakdown {
+    system: extract_index,
+    motor: :valve(0),
+    from_round: 2,
+    slips_to: [10, 25],
+  }
+
   run = run_with(cottage(), [slipping], 3)
 
   // The supply system's one return comes first, and this valve slips off its best during it.
-  expect run.attempts[1].returns == 4 and run.rounds == 3 + 1 + 4
+  expect run.attempts[extract_index].returns == 4 and run.rounds == 3 + 1 + 4
 }
 
 test "a mode starts where the last one ended, and leaves its stuck motors alone" {
@@ -116,9 +122,10 @@ test "a mode starts where the last one ended, and leaves its stuck motors alone"
       expect each.history.rounds[0].commanded == normal.attempts[at].history.latest().reached
     }
 
-    supply = night.attempts[0].history
+    supply = night.attempts[supply_index].history
     expect supply.is_stuck(:valve(1)) and supply.rounds.all(round => round.commanded.steps[1] == 50)
-    expect reasons(night)[1] is none and night.attempts[1].history.latest().reached.speed < 40
+    expect reasons(night)[extract_index] is none
+      and night.attempts[extract_index].history.latest().reached.speed < 40
   }
 }
 
@@ -157,13 +164,15 @@ test "a motor that stuck in another mode isn't sent back" {
   motor = each(Motor.fan, Motor.valve(1))
 
   // It slips once Normal has had its one round.
-  with Rig = UnreliableRig(home, [Breakdown { system: 1, motor, from_round: 2, slips_to: [33] }]) {
+  with Rig = UnreliableRig(home, [
+    Breakdown { system: extract_index, motor, from_round: 2, slips_to: [33] },
+  ]) {
     pace = Pace.start(1)
     var run = balance(home, 1, pace, _ => {})
     night = balance(home.in_mode(home.modes[0]), 1, pace, _ => {}, run)
     run.resume(home, 1, pace, _ => {}, night)
     expect run.rounds == 2
-      and run.attempts[1].history.latest().commanded
+      and run.attempts[extract_index].history.latest().commanded
         == if motor == :fan {
           Settings { speed: 33, steps: [50, 50, 50] }
         } else {
@@ -272,11 +281,7 @@ test "the rules hold in any house, with any faults" (
 ) {
   set_time_limit(120s)
   systems = [drawn_system("a", drawn[0], start_speed), drawn_system("b", drawn[1], start_speed)]
-  home = House.parse(json.encode_deep(plan.House {
-    name: "Drawn",
-    tolerance_percent: 10,
-    systems: copy systems[..],
-  }))
+  home = house_from(plan.House { name: "Drawn", tolerance_percent: 10, systems: copy systems[..] })
 
   var faults = List<(Str, FaultKind)>()
   for system in home.systems {
@@ -327,7 +332,7 @@ data DrawnBreakdown { is_on_supply: Bool, motor: Small, from_round: EarlyRound, 
 fn DrawnBreakdown.placed(self, may_slip: Bool) -> Breakdown {
   motors: [Motor; 4] = [:fan, :valve(0), :valve(1), :valve(2)]
   Breakdown {
-    system: if @is_on_supply { 0 } else { 1 },
+    system: if @is_on_supply { supply_index } else { extract_index },
     motor: motors[@motor % 4],
     from_round: @from_round,
     slips_to: if may_slip { @slips_to } else { [] },
@@ -340,7 +345,7 @@ test "the run ends whatever the motors do, and at its best unless one keeps slip
 ) {
   set_time_limit(120s)
   may_slip = each(false, true)
-  home = cottage_with(`_percent": 5`, `_percent": 10`)
+  home = cottage_with_tolerance(10)
   with Rig = UnreliableRig(home, drawn.map(each => each.placed(may_slip))) {
     run = balance(home, max_rounds, Pace.start(1), _ => {})
     expect run.rounds <= max_rounds + drawn.size + if may_slip { 2 * 3 } else { 1 }
@@ -410,13 +415,13 @@ test "a visit ends in Normal with true verdicts, whatever breaks and whenever it
   holds: [HeldStep?; 3],
 ) {
   set_time_limit(120s)
-  var written = json.decode<plan.House>(cottage_json)
+  var written = cottage_plan()
   written.tolerance_percent = wide_tolerance
   for at, tenths in modes {
     written.modes.push(plan.Mode { name: "{at}", percent: 10 * tenths })
   }
 
-  var home = House.parse(json.encode_deep(written))
+  var home = house_from(written)
   if each(false, true) {
     for at, name in ["Study", "Kitchen", "Utility"] {
       if holds[at] is some(step) { home.hold("{name}={step}") }
@@ -509,10 +514,10 @@ test "no correction moves a swinging room's valve past its limit, in any mode" (
   seed: u8,
 ) {
   set_time_limit(120s)
-  var written = json.decode<plan.House>(cottage_json)
+  var written = cottage_plan()
   written.tolerance_percent = tolerance
   written.modes.push(plan.Mode { name: "Night", percent: 60 })
-  home = House.parse(json.encode_deep(written))
+  home = house_from(written)
 
   rooms = home.systems.flat_map(system => system.rooms)
   var faults = List<(Str, FaultKind)>()
@@ -559,8 +564,8 @@ test "a system that's stopped near its targets is left at its best, at any tight
   percents: [[NearPercent; 3]; 4],
   tolerance: Tight,
 ) {
-  home = cottage_with(`_percent": 5`, `_percent": ` + "{tolerance}")
-  system = each(home, holding(home, ["Utility=4"])).systems[1]
+  home = cottage_with_tolerance(tolerance)
+  system = each(home, holding(home, ["Utility=4"])).systems[extract_index]
   rounds = List.filled_by(4, number => {
     settings = Settings { speed: 50 + number, steps: [50, 50, 4] }
     flows =

@@ -1,6 +1,4 @@
-import json
-import ./house { House }
-import ./samples { cottage, cottage_with, exact_flows }
+import ./samples { cottage_supply, cottage_with, exact_flows, house_from, supply_index }
 
 fn wide_open() -> Settings { Settings { speed: 50, steps: [50, 50, 50, 50] } }
 
@@ -16,28 +14,28 @@ fn corrected(system: System, study_travel: Travel? = none, study_gain: F64 = 1.0
 }
 
 test "one correction balances a house that's built to plan, without a needlessly fast fan" {
-  supply = cottage().systems[0]
+  supply = cottage_supply()
   settings = corrected(supply)
   expect judging.rooms_off_target(supply, exact_flows(supply, settings)).is_empty()
   expect settings.steps.max() is some(widest) and widest >= 45
 }
 
 test "the other rooms are balanced around a stuck valve" {
-  supply = cottage().systems[0]
+  supply = cottage_supply()
   settings = corrected(supply, study_travel: Travel.fixed(50))
   expect settings.steps[1] == 50
   expect judging.rooms_off_target(supply, exact_flows(supply, settings)) == [1]
 }
 
 test "the other rooms are balanced around a valve at its minimum" {
-  supply = cottage_with(`20, "min_step": 4`, `20, "min_step": 35`).systems[0]
+  supply = cottage_with(`20, "min_step": 4`, `20, "min_step": 35`).systems[supply_index]
   settings = corrected(supply)
   expect settings.steps[1] == 35
   expect judging.rooms_off_target(supply, exact_flows(supply, settings)) == [1]
 }
 
 test "a room whose valve is stuck nearly shut gets its air, though another is left HIGH" {
-  supply = cottage_with(`20, "min_step": 4`, `20, "min_step": 15`).systems[0]
+  supply = cottage_with(`20, "min_step": 4`, `20, "min_step": 15`).systems[supply_index]
   current = Settings { speed: 50, steps: [50, 50, 50, 13] }
   var travels = full_travels(supply)
   travels[3] = Travel.fixed(13)
@@ -48,7 +46,7 @@ test "a room whose valve is stuck nearly shut gets its air, though another is le
 }
 
 test "the rooms are balanced around a stuck fan" {
-  supply = cottage().systems[0]
+  supply = cottage_supply()
   current = Settings { ..wide_open(), speed: 70 }
   flows = exact_flows(supply, current)
   settings = propose(supply, current, flows, full_travels(supply), full_gains, is_fan_stuck: true)
@@ -57,19 +55,19 @@ test "the rooms are balanced around a stuck fan" {
 }
 
 test "a lower gain makes a smaller correction" {
-  supply = cottage().systems[0]
+  supply = cottage_supply()
   expect corrected(supply).steps[1] < corrected(supply, study_gain: 0.5).steps[1] < 50
 }
 
 test "the other rooms are balanced around a valve that may only go part of the way" {
-  supply = cottage().systems[0]
+  supply = cottage_supply()
   settings = corrected(supply, study_travel: Travel.full(supply.rooms[1]).near(50, max_move: 5))
   expect settings.steps[1] == 45
   expect judging.rooms_off_target(supply, exact_flows(supply, settings)) == [1]
 }
 
 test "rooms that read zero get a faster fan" {
-  supply = cottage().systems[0]
+  supply = cottage_supply()
   for speed in [1, 20, 50] {
     current = Settings { ..wide_open(), speed }
     settings = propose(supply, current, [0, 0, 0, 0], full_travels(supply), full_gains)
@@ -99,7 +97,7 @@ fn fixed_system(rooms: [FixedRoom], targets: [Flow]) -> System {
 
   fan = plan.Fan { max_pressure: 300, max_flow: 400 }
   written = plan.House { name: "Fixed", systems: [plan.System { name: "Supply", fan, ducts }] }
-  var home = House.parse(json.encode_deep(written))
+  var home = house_from(written)
   for at, room in rooms {
     if room.shut_at is some(step) { home.hold("{at}={step}") }
   }

@@ -1,8 +1,8 @@
 import ./plan { Flow, Step }
-import ./samples { bathroom_round, cottage }
+import ./samples { bathroom_round, cottage_extract }
 
 fn best_step(rounds: [Measurement]) -> Int? {
-  best = try History { rounds: copy rounds }.best(cottage().systems[1])
+  best = try History { rounds: copy rounds }.best(cottage_extract())
   best.reached.steps[1]
 }
 
@@ -42,7 +42,7 @@ test "a valve is still stuck after it has been told to stay where it is" {
 }
 
 fn crossings_in(flows: [Flow]) -> Int {
-  extract = cottage().systems[1]
+  extract = cottage_extract()
   history = History { rounds: flows.map(flow => bathroom_round(30, 30, flow)) }
   history.crossing_count(extract, extract.rooms[1])
 }
@@ -56,7 +56,7 @@ test crossings_in {
 
 // The bathroom's limit, after rounds with these steps and flows. Its target is 50.
 fn max_move_after(rounds: [(Step, Flow?)]) -> Size? {
-  extract = cottage().systems[1]
+  extract = cottage_extract()
   history = History { rounds: rounds.map(((step, flow)) => bathroom_round(step, step, flow)) }
   history.max_move(extract, extract.rooms[1])
 }
@@ -72,7 +72,7 @@ test max_move_after {
 }
 
 test "a motor that stuck in another mode is stuck here, and its room hasn't swung" {
-  extract = cottage().systems[1]
+  extract = cottage_extract()
   var here = History { rounds: [70, 40, 60].map(flow => bathroom_round(30, 30, Flow(flow))) }
   here.note_stuck_motors(extract, History(bathroom_round(20, 20, 30)))
   expect here.stuck_motor_count(extract) == 0 and here.has_swung(extract, extract.rooms[1])

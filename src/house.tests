@@ -1,7 +1,10 @@
-import ./samples { cottage, cottage_json, cottage_with, cottage_with_modes, holding }
+import ./samples {
+  cottage, cottage_json, cottage_supply, cottage_with, cottage_with_modes, cottage_with_tolerance,
+  extract_index, holding, supply_index,
+}
 
 test "a duct tree is laid out with each duct before its branches" {
-  supply = cottage().systems[0]
+  supply = cottage_supply()
   expect supply.ducts.map(duct => duct.parent else -1) == [-1, 0, 0, 0, 3, 3]
   expect supply.rooms.map(room => room.name) == ["Living room", "Study", "Main bedroom", "Nursery"]
   expect supply.rooms.map(room => room.duct) == [1, 2, 4, 5]
@@ -9,7 +12,7 @@ test "a duct tree is laid out with each duct before its branches" {
 
 test "each room keeps the plan's numbers" {
   house = cottage_with(`"target": 50,`, `"target": 50.5, "max_step": 30, "start_step": 2,`)
-  expect house.systems[1].rooms[1] == Room {
+  expect house.systems[extract_index].rooms[1] == Room {
     system: 1,
     index: 1,
     duct: 2,
@@ -20,8 +23,8 @@ test "each room keeps the plan's numbers" {
     start_step: 2,
   }
 
-  expect house.systems[1].rooms[0].start_step == 50
-  expect cottage_with(`_percent": 5`, `_percent": 8`).systems.all(system => system.tolerance == 8)
+  expect house.systems[extract_index].rooms[0].start_step == 50
+  expect cottage_with_tolerance(8).systems.all(system => system.tolerance == 8)
 }
 
 fn refusal(before: Str, after: Str) -> Text {
@@ -72,7 +75,7 @@ test "any name with any hidden character is refused, for a reason that's true of
 // The targets of the cottage's extract system, which are 65, 50 and 25 in Normal.
 fn extract_targets(mode: Str) -> Text {
   house = cottage_with_modes(mode)
-  house.in_mode(house.modes[0]).systems[1].rooms.map(room => "{room.target}").join(" ")
+  house.in_mode(house.modes[0]).systems[extract_index].rooms.map(room => "{room.target}").join(" ")
 }
 
 test extract_targets {
@@ -144,7 +147,7 @@ test "a valve can be held anywhere within its limits, by its room's name in any 
 
 test "a hold's room is all that comes before the last equals sign" {
   home = holding(cottage_with("Study", "Büro=2"), ["BÜRO=2=16"])
-  expect home.systems[0].rooms[1].held_step == 16
+  expect home.systems[supply_index].rooms[1].held_step == 16
 }
 
 fn second_hold(written: Str) -> Text {

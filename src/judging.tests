@@ -1,5 +1,5 @@
 import ./measuring { Readings }
-import ./samples { cottage, cottage_with, holding }
+import ./samples { cottage, cottage_extract, cottage_with, extract_index, holding }
 import ./settings { Settings }
 
 test level {
@@ -47,7 +47,7 @@ test points_at {
 }
 
 test "fewer points is better, then fewer rooms out of tolerance, and then less error" {
-  extract = cottage().systems[1]
+  extract = cottage_extract()
   expect score(extract, [65, 50, 25]) == (0, 0, 0)
   expect score(extract, [130, 100, 50]) < score(extract, [65, 47, 25])
   expect score(extract, [65, 46, 23]) < score(extract, [65, 39.9, 25])
@@ -59,7 +59,7 @@ test "fewer points is better, then fewer rooms out of tolerance, and then less e
 // The score when the utility room is held, and the others are on target. Its target is 25.
 fn held_score(min_step: Int, held_step: Int, flow: Flow) -> (Int, Int, Int) {
   home = cottage_with(`25, "min_step": 4`, "25, \"min_step\": {min_step}")
-  score(holding(home, ["Utility={held_step}"]).systems[1], [65, 50, flow])
+  score(holding(home, ["Utility={held_step}"]).systems[extract_index], [65, 50, flow])
 }
 
 test held_score {

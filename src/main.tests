@@ -1,7 +1,7 @@
 // These tests run the real main on a simulated machine, as do those in end_to_end/, which has a
 // file for each subject.
 import server/scenarios { run_command, start_command, write_file }
-import ./samples { cottage_json }
+import ./samples { cottage, cottage_json }
 import ./end_to_end/flat
 
 const modes_json: Str = embed "../examples/cottage-modes.json"

@@ -1,11 +1,10 @@
 import sim
 import ./plan { Speed, Step }
-import ./samples { cottage, cottage_with, simulated }
+import ./samples { cottage, cottage_supply, cottage_with, simulated, supply_index }
 import ./simulator { FaultKind }
 
 type NearStep = Step where it <= 60
 
-fn supply() -> System { cottage().systems[0] }
 fn throttled() -> Settings { Settings { speed: 70, steps: [30, 10, 50, 20] } }
 
 test steady_flow {
@@ -26,7 +25,7 @@ test "readings are those that the rooms still have an hour later" (
   kind = each(FaultKind.sticky, :stuck, :touchy)
   pace = Pace.start(1)
   with Rig = simulated(home, [("Study", kind)], pace, seed) {
-    system = home.systems[0]
+    system = home.systems[supply_index]
     measurement = measure(system, Settings { speed, steps: steps.map(step => Step(step)) }, pace)
     :steady(flows) = measurement.readings else panic("it should have settled")
     pace.wait(3600)
@@ -40,8 +39,8 @@ test "readings are those that the rooms still have an hour later" (
 test "commands outside the limits are brought within them" {
   pace = Pace.start(1)
   with Rig = simulated(cottage(), [], pace) {
-    _ = measure(supply(), Settings { speed: 1, steps: [0, 3, 5, 51] }, pace)
-    expect positions(supply()) == Settings { speed: 20, steps: [4, 4, 5, 50] }
+    _ = measure(cottage_supply(), Settings { speed: 1, steps: [0, 3, 5, 51] }, pace)
+    expect positions(cottage_supply()) == Settings { speed: 20, steps: [4, 4, 5, 50] }
   }
 }
 
@@ -50,7 +49,7 @@ test "the motors move together, and the rooms are read together, in any order" {
   pace = Pace.start(1)
   with Rig = simulated(cottage(), [], pace) {
     simulate(only: [], () => {
-      expect measure(supply(), throttled(), pace).reached == throttled()
+      expect measure(cottage_supply(), throttled(), pace).reached == throttled()
 
       // The longest move, then the air, and then one room's samples.
       expect pace.elapsed().seconds() == 20 + 20 + 10
@@ -61,7 +60,7 @@ test "the motors move together, and the rooms are read together, in any order" {
 test "a stuck valve is reported where it is, and the rooms are still read" {
   pace = Pace.start(1)
   with Rig = simulated(cottage(), [("Study", :stuck)], pace) {
-    measurement = measure(supply(), throttled(), pace)
+    measurement = measure(cottage_supply(), throttled(), pace)
     expect measurement.commanded == throttled() and measurement.reached.steps == [30, 50, 50, 20]
     expect measurement.readings is :steady(_)
   }
@@ -81,7 +80,7 @@ test "a valve that breaks free while the air settles has its system read again" 
   pace = Pace.start(1)
   with Rig = simulated(cottage(), [("Study", :sticky)], pace) {
     wanted = Settings { speed: 50, steps: [50, 48, 50, 50] }
-    measurement = measure(supply(), wanted, pace)
+    measurement = measure(cottage_supply(), wanted, pace)
     expect measurement.reached == wanted and measurement.readings is :steady(_)
 
     // The stall, and then the air and the samples twice over.
@@ -99,7 +98,7 @@ test "steady samples don't count if a valve or the fan moved meanwhile" {
 
 test "a motor that hunts back and forth isn't waited for forever" {
   for poll in 1..=11 { Rig.valve_step.answer_next(poll % 2) }
-  wait_for_motor(supply(), :valve(1), throttled(), Pace.start(1))
+  wait_for_motor(cottage_supply(), :valve(1), throttled(), Pace.start(1))
   expect Rig.valve_step.calls.size == 11
 }
 
@@ -131,7 +130,7 @@ test "a valve that never stops hunting leaves its system with no reading" {
   pace = Pace.start(1)
   odd_seconds = List.filled_by(100, at => 2 * at + 1)
   with Rig = RestlessRig { pace, motor: :valve(1), off_seconds: odd_seconds } {
-    expect measure(supply(), throttled(), pace).readings == :unsteady([1])
+    expect measure(cottage_supply(), throttled(), pace).readings == :unsteady([1])
   }
 }
 
@@ -148,7 +147,7 @@ test "a reading counts only if no motor moved during it, or while the air settle
   pace = Pace.start(1)
   off_seconds = drawn.map(second => Int(second))
   with Rig = RestlessRig { pace, motor, off_seconds } {
-    if measure(home.systems[0], throttled(), pace).readings is :steady(_) {
+    if measure(home.systems[supply_index], throttled(), pace).readings is :steady(_) {
       end = Rig.last_sampled
       for second in end - 10 - settle_seconds..end {
         expect off_seconds.has(second) == off_seconds.has(end)

@@ -1,15 +1,35 @@
-// Houses that the tests share.
+// Houses and helpers that the tests share.
+import json
 import ./airflow { Network, opening }
+import ./attempt { Reason }
+import ./balancing { Run }
 import ./house { House, System }
 import ./measuring { Measurement }
 import ./pace { Pace }
-import ./plan { Flow, Step }
+import ./plan { Flow, Step, Tolerance }
 import ./settings { Settings }
 import ./simulator { Fault, FaultKind, Simulator }
 
 pub const cottage_json: Str = embed "../examples/cottage.json"
 
 pub fn cottage() -> House { House.parse(cottage_json) }
+
+// The places of the cottage's systems, in the house and in a run's attempts.
+pub const supply_index = 0
+pub const extract_index = 1
+
+pub fn cottage_supply() -> System { cottage().systems[supply_index] }
+
+pub fn cottage_extract() -> System { cottage().systems[extract_index] }
+
+// The cottage's plan, to change and then pass to `house_from`.
+pub fn cottage_plan() -> plan.House { json.decode<plan.House>(cottage_json) }
+
+pub fn house_from(written: plan.House) -> House { House.parse(json.encode_deep(written)) }
+
+pub fn cottage_with_tolerance(tolerance_percent: Tolerance) -> House {
+  house_from(plan.House { ..cottage_plan(), tolerance_percent })
+}
 
 // The cottage, with some of its plan's text replaced.
 pub fn cottage_with(before: Str, after: Str) -> House {
@@ -33,6 +53,9 @@ pub fn simulated(home: House, faults: [(Str, FaultKind)], pace: Pace, seed: Int 
   placed = faults.map(((name, kind)) => Fault { room: home.room(name), kind })
   Simulator(home, placed, seed, pace)
 }
+
+// Why each system was abandoned, if it was.
+pub fn reasons(run: Run) -> List<Reason?> { run.attempts.map(each => each.abandoned) }
 
 // What a house that was built exactly to plan would measure.
 pub fn exact_flows(system: System, settings: Settings) -> List<Flow> {

@@ -2,7 +2,7 @@ import ./measuring
 import ./pace { Pace }
 import ./plan { Step, Tolerance }
 import ./rig { Rig }
-import ./samples { bathroom_round, cottage, holding }
+import ./samples { bathroom_round, cottage, cottage_extract, extract_index, holding, supply_index }
 import ./unreliable { Breakdown, UnreliableRig, true_flows }
 import ./visits
 
@@ -27,7 +27,7 @@ test "the printed error is within the tolerance exactly when the room is" (
 }
 
 fn bathroom_row(commanded: Step, reached: Step, flow: Flow?) -> Text {
-  extract = cottage().systems[1]
+  extract = cottage_extract()
   row(extract, extract.rooms[1], History(bathroom_round(commanded, reached, flow)))[1..].join("|")
 }
 
@@ -40,7 +40,7 @@ test bathroom_row {
 }
 
 fn held_notes(step: Step, reached: Step, flow: Flow?) -> Text {
-  extract = holding(cottage(), ["Bathroom={step}"]).systems[1]
+  extract = holding(cottage(), ["Bathroom={step}"]).systems[extract_index]
   row(extract, extract.rooms[1], History(bathroom_round(step, reached, flow)))[6]
 }
 
@@ -54,12 +54,12 @@ test held_notes {
 test "a stuck fan is named, at the speed that it really has" {
   var round = bathroom_round(30, 30, 50)
   round.reached.speed = 45
-  expect section(cottage().systems[1], Attempt(round), :normal)
+  expect section(cottage_extract(), Attempt(round), :normal)
     .starts_with("Extract: fan stuck at 45%,")
 }
 
 test "the sheet only says that a system is at its best settings if it is" {
-  extract = cottage().systems[1]
+  extract = cottage_extract()
   var past = History(bathroom_round(50, 50, none))
   expect where_left(extract, past).starts_with("There are no measured settings")
   past.add(bathroom_round(40, 40, 55))
@@ -92,14 +92,14 @@ const broken_down_sheet = """
 
 test "the whole sheet of a house whose motors broke down" {
   breakdowns = [
-    Breakdown { system: 0, motor: :fan, from_round: 1 },
-    Breakdown { system: 1, motor: :valve(0), from_round: 2, slips_to: [10, 25] },
+    Breakdown { system: supply_index, motor: :fan, from_round: 1 },
+    Breakdown { system: extract_index, motor: :valve(0), from_round: 2, slips_to: [10, 25] },
   ]
   with Rig = UnreliableRig(cottage(), breakdowns) {
     visit = visits.balance(cottage(), 3, Pace.start(1), _ => {})
     expect format(cottage(), visit) == broken_down_sheet
 
-    extract = cottage().systems[1]
+    extract = cottage_extract()
     left = measuring.positions(extract)
     expect left.speed == 100 and left.steps == [10, 16, 50]
     expect true_flows(extract, left) == [0.5, 2.0, 127.3]

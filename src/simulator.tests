@@ -1,20 +1,20 @@
 import sim
-import ./samples { cottage }
+import ./samples { cottage, cottage_extract, cottage_supply, simulated }
 
 // The cottage with these faults in its study, on a clock that keeps exact time.
-fn simulated(kinds: [FaultKind], pace: Pace) -> Simulator {
+fn with_study_faults(kinds: [FaultKind], pace: Pace) -> Simulator {
   sim.set_max_delay(0ms)
-  Simulator(cottage(), kinds.map(kind => Fault { room: study(), kind }), 1, pace)
+  simulated(cottage(), kinds.map(kind => (Str("Study"), kind)), pace)
 }
 
-fn study() -> Room { cottage().systems[0].rooms[1] }
+fn study() -> Room { cottage_supply().rooms[1] }
 
 fn is_near(a: Flow, b: Flow) -> Bool { (a - b).abs() <= a.div(80, :up) }
 
 test "a valve takes time, and then so does the air, on its own system only" {
   pace = Pace.start(1)
-  (nursery, kitchen) = (cottage().systems[0].rooms[3], cottage().systems[1].rooms[0])
-  with Rig = simulated([], pace) {
+  (nursery, kitchen) = (cottage_supply().rooms[3], cottage_extract().rooms[0])
+  with Rig = with_study_faults([], pace) {
     (nursery_before, kitchen_before) = (Rig.sample_flow(nursery), Rig.sample_flow(kitchen))
     Rig.move_valve(study(), 10)
     pace.wait(5)
@@ -34,8 +34,8 @@ test "a valve takes time, and then so does the air, on its own system only" {
 
 test "twice the fan's speed gives twice the flow" {
   pace = Pace.start(1)
-  supply = cottage().systems[0]
-  with Rig = simulated([], pace) {
+  supply = cottage_supply()
+  with Rig = with_study_faults([], pace) {
     before = Rig.sample_flow(study())
     Rig.set_fan(supply, 100)
     pace.wait(2)
@@ -49,7 +49,7 @@ test "twice the fan's speed gives twice the flow" {
 fn travel(kind: FaultKind) -> List<Int> {
   pace = Pace.start(1)
   var steps = List<Int>()
-  with Rig = simulated([kind], pace) {
+  with Rig = with_study_faults([kind], pace) {
     for step in [40, 30] {
       Rig.move_valve(study(), step)
       for seconds in [10, 50] {

@@ -1,6 +1,7 @@
-import ./attempt { Reason }
 import ./rig { Rig }
-import ./samples { cottage, cottage_with_modes, holding, simulated }
+import ./samples {
+  cottage, cottage_with_modes, extract_index, holding, reasons, simulated, supply_index,
+}
 import ./settings { Motor }
 import ./simulator { FaultKind }
 import ./unreliable { Breakdown, UnreliableRig }
@@ -23,8 +24,6 @@ fn visit_to(home: House, faults: [(Str, FaultKind)] = []) -> (Visit, List<Text>)
   expect visit.rounds() == modes.size
   (visit, modes)
 }
-
-fn reasons(run: Run) -> List<Reason?> { run.attempts.map(each => each.abandoned) }
 
 test "the modes are balanced in the plan's order, and Normal comes first and last" {
   var (visit, modes) = visit_to(three_modes())
@@ -66,7 +65,7 @@ test "a cancel in another mode skips the rest, and still goes back to Normal" {
 test "a motor that sticks in a later mode is stuck in all, and rules out where it was before" {
   // With one round for each mode, the third is Night's.
   motor = each(Motor.fan, Motor.valve(1))
-  slipping = Breakdown { system: 1, motor, from_round: 3, slips_to: [33] }
+  slipping = Breakdown { system: extract_index, motor, from_round: 3, slips_to: [33] }
   home = three_modes()
   visit = with Rig = UnreliableRig(home, [slipping]) {
     balance(home, 1, Pace.start(1), _ => {})
@@ -82,12 +81,12 @@ test "a motor that sticks in a later mode is stuck in all, and rules out where i
 }
 
 test "a motor that stuck two modes ago is still left where it is" {
-  slipping = Breakdown { system: 1, motor: :valve(1), from_round: 2, slips_to: [33] }
+  slipping = Breakdown { system: extract_index, motor: :valve(1), from_round: 2, slips_to: [33] }
   visit = with Rig = UnreliableRig(three_modes(), [slipping]) {
     balance(three_modes(), 1, Pace.start(1), _ => {})
   }
 
-  expect visit.normal.attempts[1].history.latest().commanded.steps == [50, 33, 50]
+  expect visit.normal.attempts[extract_index].history.latest().commanded.steps == [50, 33, 50]
 }
 
 // Where a room's valve was sent in each round.
@@ -101,23 +100,24 @@ test "every mode is balanced around a held valve, which doesn't count as stuck" 
   with Rig = simulated(home, [], pace) {
     visit = balance(home, 20, pace, _ => {})
     expect visit.is_balanced(home) and commands_to("Study") == List.filled(visit.rounds(), 15)
-    expect visit.normal.attempts[0].history.stuck_motor_count(home.systems[0]) == 0
+    expect visit.normal.attempts[supply_index].history.stuck_motor_count(home.systems[supply_index])
+      == 0
   }
 }
 
 test "a held valve that starts late is in place for the first readings" {
   (visit, _) = visit_to(holding(cottage(), ["Study=16"]), [("Study", :sticky)])
-  first = visit.normal.attempts[0].history.rounds[0]
+  first = visit.normal.attempts[supply_index].history.rounds[0]
   expect first.reached.steps == [50, 16, 50, 50] and first.readings is :steady(_)
 }
 
 test "a held valve that sticks is left where it is, in every later mode too" {
   home = holding(three_modes(), ["Bathroom=40"])
   from_round = each(1..=4)
-  slipping = Breakdown { system: 1, motor: :valve(1), from_round, slips_to: [33] }
+  slipping = Breakdown { system: extract_index, motor: :valve(1), from_round, slips_to: [33] }
   with Rig = UnreliableRig(home, [slipping]) {
     visit = balance(home, 2, Pace.start(1), _ => {})
-    expect visit.normal.attempts[1].history.is_stuck(:valve(1))
+    expect visit.normal.attempts[extract_index].history.is_stuck(:valve(1))
     expect commands_to("Bathroom")
       == List.filled(from_round, 40) + List.filled(visit.rounds() - from_round, 33)
   }
