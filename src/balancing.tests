@@ -1,5 +1,6 @@
 import sim
 import ./house { Room }
+import ./models { Reported, ends_at_best, furthest_move, misses, was_balanced }
 import ./plan { Flow, Speed }
 import ./rig { Rig }
 import ./samples {
@@ -213,66 +214,6 @@ fn drawn_system(name: Str, rooms: [DrawnRoom], start_speed: Speed) -> plan.Syste
   plan.System { name, fan, ducts }
 }
 
-// The points, the rooms out of tolerance and the total error, worked out from the words of
-// README.md.
-data Misses { points: Int = 0, rooms: Int = 0, error: F64 = 0.0 }
-
-fn misses(targets: [Flow], flows: [Flow], tolerance: Int = 10, shut: [Int] = []) -> Misses {
-  var found = Misses {}
-  for at, flow in flows {
-    is_low = flow * 100 < targets[at] * (100 - tolerance)
-    if is_low or flow * 100 > targets[at] * (100 + tolerance) { found.rooms += 1 }
-    if is_low and shut.has(at) { continue }
-    is_short = is_low and (targets[at] - flow) * 20 > targets[at]
-    for tenths in 1..=10 {
-      if is_short and flow * 10 < targets[at] * tenths { found.points += 1 }
-    }
-
-    found.error += (F64(flow) / F64(targets[at]) - 1.0).abs()
-  }
-
-  found
-}
-
-// The program counts errors in millionths.
-fn Misses.is_no_worse_than(self, other: Misses) -> Bool {
-  if @points != other.points { return @points < other.points }
-  if @rooms != other.rooms { return @rooms < other.rooms }
-  @error <= other.error + 1e-5
-}
-
-// Whether the last round's settings did as well, in some round, as any others that the stuck motors
-// still allow. A motor may also have stuck in the rounds of `other_modes`.
-fn ends_at_best(
-  rooms: [Room],
-  rounds: [Measurement],
-  other_modes: [Measurement] = [],
-  tolerance: Int = 10,
-) -> Bool {
-  targets = rooms.map(room => Flow(room.target))
-  shut = rooms
-    .filter(room => room.held_step == room.min_step and room.held_step != room.max_step)
-    .map(room => Int(room.index))
-  all_rounds = rounds + other_modes
-  left = rounds[rounds.size - 1].reached
-  stuck = List.filled_by(targets.size, at => at).filter(at => {
-    all_rounds.any(round => round.commanded.steps[at] != round.reached.steps[at])
-  })
-
-  is_fan_free = all_rounds.all(round => round.commanded.speed == round.reached.speed)
-  var here = List<Misses>(), anywhere = List<Misses>()
-  for round in rounds {
-    :steady(flows) = round.readings else continue
-    if round.reached == left { here.push(misses(targets, flows, tolerance, shut)) }
-    if (is_fan_free or round.reached.speed == left.speed)
-        and stuck.all(at => round.reached.steps[at] == left.steps[at]) {
-      anywhere.push(misses(targets, flows, tolerance, shut))
-    }
-  }
-
-  here.any(a => anywhere.all(b => a.is_no_worse_than(b)))
-}
-
 test "the rules hold in any house, with any faults" (
   drawn: [DrawnRooms; 2],
   start_speed: Speed,
@@ -280,8 +221,13 @@ test "the rules hold in any house, with any faults" (
   seed: u8,
 ) {
   set_time_limit(120s)
+  tolerance = 10
   systems = [drawn_system("a", drawn[0], start_speed), drawn_system("b", drawn[1], start_speed)]
-  home = house_from(plan.House { name: "Drawn", tolerance_percent: 10, systems: copy systems[..] })
+  home = house_from(plan.House {
+    name: "Drawn",
+    tolerance_percent: tolerance,
+    systems: copy systems[..],
+  })
 
   var faults = List<(Str, FaultKind)>()
   for system in home.systems {
@@ -314,9 +260,9 @@ test "the rules hold in any house, with any faults" (
       }
 
       targets = system.rooms.map(room => Flow(room.target))
-      if misses(targets, flows).rooms == 0 { continue }
+      if misses(targets, flows, tolerance).rooms == 0 { continue }
       all_within = false
-      expect ends_at_best(system.rooms, rounds)
+      expect ends_at_best(system.rooms, rounds, tolerance)
     }
 
     expect run.is_balanced(home) == all_within
@@ -345,7 +291,8 @@ test "the run ends whatever the motors do, and at its best unless one keeps slip
 ) {
   set_time_limit(120s)
   may_slip = each(false, true)
-  home = cottage_with_tolerance(10)
+  tolerance = 10
+  home = cottage_with_tolerance(tolerance)
   with Rig = UnreliableRig(home, drawn.map(each => each.placed(may_slip))) {
     run = balance(home, max_rounds, Pace.start(1), _ => {})
     expect run.rounds <= max_rounds + drawn.size + if may_slip { 2 * 3 } else { 1 }
@@ -356,8 +303,8 @@ test "the run ends whatever the motors do, and at its best unless one keeps slip
       expect past.latest().reached == left and past.latest().readings == :steady(flows)
 
       targets = system.rooms.map(room => Flow(room.target))
-      if not may_slip and misses(targets, flows).rooms > 0 {
-        expect ends_at_best(system.rooms, past.rounds)
+      if not may_slip and misses(targets, flows, tolerance).rooms > 0 {
+        expect ends_at_best(system.rooms, past.rounds, tolerance)
       }
     }
   }
@@ -370,30 +317,6 @@ type HeldStep = Int where 8 <= it <= 50  // This suits any valve in the cottage.
 
 // The unreliable rig's valves overreact, so with less than this few modes would be balanced.
 const wide_tolerance = 60
-
-data Reported { mode: Text, was_canceled: Bool, measured: List<Measurement> }
-
-// Whether some settings have a motor that stuck in some round away from where it's `left`.
-fn is_ruled_out(settings: Settings, left: Settings, rounds: [Measurement]) -> Bool {
-  rounds.any(round => {
-    (round.reached.speed != round.commanded.speed and settings.speed != left.speed)
-      or List.filled_by(left.steps.size, at => at).any(at => {
-        round.reached.steps[at] != round.commanded.steps[at]
-          and settings.steps[at] != left.steps[at]
-      })
-  })
-}
-
-fn was_balanced(home: House, log: [Reported], mode: Str, tenths: Int) -> Bool {
-  last = log.last_where(round => round.mode == mode) else return false
-  home.systems.all(system => {
-    settings = last.measured[system.index].reached
-    targets = system.rooms.map(room => Flow.units(room.target.units * tenths / 10))
-    rounds = log.map(round => round.measured[system.index])
-    misses(targets, true_flows(system, settings), wide_tolerance).rooms == 0
-      and not is_ruled_out(settings, measuring.positions(system), rounds)
-  })
-}
 
 // A held valve is sent to its step in every round, up to the first in which it doesn't get there.
 fn expect_holds_kept(system: System, rounds: [Measurement]) {
@@ -466,43 +389,19 @@ test "a visit ends in Normal with true verdicts, whatever breaks and whenever it
 
       targets = system.rooms.map(room => Flow(room.target))
       if not may_slip and misses(targets, true_flows(system, left), wide_tolerance).rooms > 0 {
-        expect ends_at_best(system.rooms, rounds, others, wide_tolerance)
+        expect ends_at_best(system.rooms, rounds, wide_tolerance, others)
       }
     }
 
-    var all_balanced = was_balanced(home, log, "Normal", 10)
+    var all_balanced = was_balanced(home, log, "Normal", 10, wide_tolerance)
     for at, tenths in modes {
-      is_balanced = was_balanced(home, log, "{at}", tenths)
+      is_balanced = was_balanced(home, log, "{at}", tenths, wide_tolerance)
       expect visit.is_mode_balanced(home, at) == is_balanced
       if not is_balanced { all_balanced = false }
     }
 
     expect visit.is_balanced(home) == all_balanced
   }
-}
-
-// The furthest that a room's valve may be corrected after these rounds, in README.md's words.
-fn furthest_move(room: Room, rounds: [Measurement], tolerance: Int) -> Int {
-  var furthest: Int = room.max_step, crossings = 0, largest = 0, was_high: Bool? = none
-  for at, round in rounds {
-    if at > 0 {
-      moved = round.reached.steps[room.index] - rounds[at - 1].reached.steps[room.index]
-      largest = max(largest, moved.abs())
-    }
-
-    :steady(flows) = round.readings else continue
-    if misses([room.target], [flows[room.index]], tolerance).rooms == 0 { continue }
-    is_high = flows[room.index] > room.target
-    if was_high is some(before) and before != is_high {
-      crossings += 1
-      if crossings >= 2 { furthest = max(largest / 2, 1) }
-      largest = 0
-    }
-
-    was_high = is_high
-  }
-
-  furthest
 }
 
 type Tight = Int where 1 <= it <= 5
@@ -578,5 +477,5 @@ test "a system that's stopped near its targets is left at its best, at any tight
   left = attempt.next_settings(system, :out_of_rounds) else rounds[3].reached
   way_back = rounds.filter(round => round.reached == left)
   expect judging.is_on_target(system, rounds[3])
-    or ends_at_best(system.rooms, rounds + way_back, tolerance: tolerance)
+    or ends_at_best(system.rooms, rounds + way_back, tolerance)
 }
