@@ -182,15 +182,19 @@ test "a motor that stuck in another mode isn't sent back" {
   }
 }
 
-type Small = Int where 0 <= it <= 30
+const drawn_max_step = 30
+
+type DrawnStep = Int where 0 <= it <= drawn_max_step
+type TargetNotch = Int where 0 <= it <= 30  // Targets go up from 1 m³/h, by 2.5 for each notch.
+type DuctMeters = Int where 0 <= it <= 30
 type FewRounds = Int where 1 <= it <= 12
 type DrawnRooms = List<DrawnRoom> where 1 <= it.size <= 4
 
 data DrawnRoom {
-  target: Small,
-  length: Small,
-  min_step: Small,
-  start_step: Small,
+  target_notch: TargetNotch,
+  length: DuctMeters,
+  min_step: DrawnStep,
+  start_step: DrawnStep,
   faults: [FaultKind?; 2],
 }
 
@@ -200,9 +204,9 @@ fn drawn_system(name: Str, rooms: [DrawnRoom], start_speed: Speed) -> plan.Syste
   for at, drawn in reverse rooms {
     room = plan.Room {
       name: "{name}{at}",
-      target: Flow.units(10 + 25 * drawn.target),
+      target: Flow.units(10 + 25 * drawn.target_notch),
       min_step: drawn.min_step,
-      max_step: 30,
+      max_step: drawn_max_step,
       start_step: drawn.start_step,
     }
 
@@ -269,17 +273,23 @@ test "the rules hold in any house, with any faults" (
   }
 }
 
+type MotorNumber = Int where 0 <= it <= 3  // the fan, and then the first three valves
 type EarlyRound = Int where 1 <= it <= 6
 type Slips = List<Position> where it.size <= 3
 type DrawnBreakdowns = List<DrawnBreakdown> where it.size <= 6
 
-data DrawnBreakdown { is_on_supply: Bool, motor: Small, from_round: EarlyRound, slips_to: Slips }
+data DrawnBreakdown {
+  is_on_supply: Bool,
+  motor: MotorNumber,
+  from_round: EarlyRound,
+  slips_to: Slips,
+}
 
 fn DrawnBreakdown.placed(self, may_slip: Bool) -> Breakdown {
   motors: [Motor; 4] = [:fan, :valve(0), :valve(1), :valve(2)]
   Breakdown {
     system: if @is_on_supply { supply_index } else { extract_index },
-    motor: motors[@motor % 4],
+    motor: motors[@motor],
     from_round: @from_round,
     slips_to: if may_slip { @slips_to } else { [] },
   }
@@ -313,6 +323,9 @@ test "the run ends whatever the motors do, and at its best unless one keeps slip
 type Tenths = Int where 5 <= it <= 15
 type DrawnModes = List<Tenths> where 1 <= it.size <= 2
 type ShortRun = Int where 1 <= it <= 4
+type DelayRounds = Int where 0 <= it <= 7
+type DelayedBreakdowns = List<(DrawnBreakdown, DelayRounds)> where it.size <= 6
+type HalfMinutes = Int where 0 <= it <= 30
 type HeldStep = Int where 8 <= it <= 50  // This suits any valve in the cottage.
 
 // The unreliable rig's valves overreact, so with less than this few modes would be balanced.
@@ -330,10 +343,10 @@ fn expect_holds_kept(system: System, rounds: [Measurement]) {
 }
 
 test "a visit ends in Normal with true verdicts, whatever breaks and whenever it's canceled" (
-  drawn: DrawnBreakdowns,
+  drawn: DelayedBreakdowns,
   modes: DrawnModes,
   max_rounds: ShortRun,
-  half_minutes: Small,
+  cancel_after: HalfMinutes,
   may_slip: Bool,
   holds: [HeldStep?; 3],
 ) {
@@ -351,16 +364,16 @@ test "a visit ends in Normal with true verdicts, whatever breaks and whenever it
     }
   }
 
-  // The breakdowns are spread over the modes.
-  breakdowns = drawn.map(each => Breakdown {
+  // The delays spread the breakdowns over the modes.
+  breakdowns = drawn.map(((each, delay)) => Breakdown {
     ..each.placed(may_slip),
-    from_round: each.from_round + each.motor / 4,
+    from_round: each.from_round + delay,
   })
 
   limit = (modes.size + 2) * (max_rounds + drawn.size + if may_slip { 2 * 3 } else { 1 })
   with Rig = UnreliableRig(home, breakdowns, limit) {
     var log = List<Reported>()
-    visit = tasks.limit_waits(half_minutes * 30s + 1s, () => {
+    visit = tasks.limit_waits(cancel_after * 30s + 1s, () => {
       visits.balance(home, max_rounds, Pace.start(1), round => log.push(Reported {
         mode: round.mode,
         was_canceled: tasks.is_canceled(),
