@@ -1,7 +1,10 @@
+import ./generated { TightTolerance }
 import ./house { House }
+import ./models { ends_at_best }
 import ./plan { Flow, Step }
 import ./samples {
-  bathroom_round, cottage, cottage_extract, cottage_json, exact_flows, extract_index, holding,
+  bathroom_round, cottage, cottage_extract, cottage_json, cottage_with_tolerance, exact_flows,
+  extract_index, holding,
 }
 
 // An attempt whose rounds had the bathroom at these steps and flows.
@@ -98,6 +101,29 @@ test "a valve that jams on the way back isn't sent there again" {
     == bathroom_round(40, 40, 55).reached
   attempt.record(bathroom_round(40, 20, 30))
   expect attempt.next_settings(cottage_extract(), :out_of_rounds) is none
+}
+
+type NearPercent = Int where 92 <= it <= 108
+
+test "a system that's stopped near its targets is left at its best, at any tight tolerance" (
+  percents: [[NearPercent; 3]; 4],
+  tolerance: TightTolerance,
+) {
+  home = cottage_with_tolerance(tolerance)
+  system = each(home, holding(home, ["Utility=4"])).systems[extract_index]
+  rounds = List.filled_by(4, number => {
+    settings = Settings { speed: 50 + number, steps: [50, 50, 4] }
+    flows =
+      system.rooms.map(room => Flow.units(room.target.units * percents[number][room.index] / 100))
+    Measurement { commanded: settings, reached: settings, readings: :steady(flows) }
+  })
+
+  var attempt = Attempt(rounds[0])
+  for round in rounds[1..] { attempt.record(round) }
+  left = attempt.next_settings(system, :out_of_rounds) else rounds[3].reached
+  way_back = rounds.filter(round => round.reached == left)
+  expect judging.is_on_target(system, rounds[3])
+    or ends_at_best(system.rooms, rounds + way_back, tolerance)
 }
 
 type CoarseStep = Int where 3 <= it <= 10

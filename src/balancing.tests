@@ -1,16 +1,15 @@
 import sim
-import ./house { Room }
-import ./models { Reported, ends_at_best, furthest_move, misses, was_balanced }
+import ./generated { DrawnBreakdown, EarlyRound, FewRounds }
+import ./models { ends_at_best, misses }
 import ./plan { Flow, Speed }
 import ./rig { Rig }
 import ./samples {
-  cottage, cottage_plan, cottage_supply, cottage_with_modes, cottage_with_tolerance, extract_index,
-  holding, house_from, reasons, simulated, supply_index,
+  cottage, cottage_supply, cottage_with_modes, cottage_with_tolerance, extract_index, holding,
+  house_from, reasons, simulated, supply_index,
 }
 import ./settings { Motor }
 import ./simulator { FaultKind }
-import ./unreliable { Breakdown, Position, UnreliableRig, true_flows }
-import ./visits
+import ./unreliable { Breakdown, UnreliableRig, true_flows }
 
 fn run_on(
   home: House,
@@ -65,6 +64,22 @@ test "a touchy valve's swings are calmed, or else given up on" {
 test "a sound house isn't given up on because its eased correction changes nothing" {
   home = cottage_with_tolerance(3)
   expect run_on(home, seed: 74).is_balanced(home)
+}
+
+test "whichever room is shut, the others are put right, however the cottage was built" (seed: u8) {
+  set_time_limit(120s)
+  shut = cottage().systems.flat_map(system => system.rooms)[each(0..7)]
+  home = holding(cottage(), ["{shut.name}={shut.min_step}"])
+  run = run_on(home, seed: seed)
+
+  // In some builds, a fast fan gives even the shut room its air.
+  if run.is_balanced(home) { return }
+  left = run.attempts[shut.system].history.latest()
+  expect left.readings is :steady(flows)
+    and judging.rooms_off_target(home.systems[shut.system], flows) == [shut.index]
+
+  usual = run_on(cottage(), seed: seed).attempts[shut.system].history.latest()
+  expect left.reached.speed <= usual.reached.speed
 }
 
 test "a cancel lets the round finish, and then ends the run" {
@@ -187,7 +202,6 @@ const drawn_max_step = 30
 type DrawnStep = Int where 0 <= it <= drawn_max_step
 type TargetNotch = Int where 0 <= it <= 30  // Targets go up from 1 m³/h, by 2.5 for each notch.
 type DuctMeters = Int where 0 <= it <= 30
-type FewRounds = Int where 1 <= it <= 12
 type DrawnRooms = List<DrawnRoom> where 1 <= it.size <= 4
 
 data DrawnRoom {
@@ -273,27 +287,7 @@ test "the rules hold in any house, with any faults" (
   }
 }
 
-type MotorNumber = Int where 0 <= it <= 3  // the fan, and then the first three valves
-type EarlyRound = Int where 1 <= it <= 6
-type Slips = List<Position> where it.size <= 3
 type DrawnBreakdowns = List<DrawnBreakdown> where it.size <= 6
-
-data DrawnBreakdown {
-  is_on_supply: Bool,
-  motor: MotorNumber,
-  from_round: EarlyRound,
-  slips_to: Slips,
-}
-
-fn DrawnBreakdown.placed(self, may_slip: Bool) -> Breakdown {
-  motors: [Motor; 4] = [:fan, :valve(0), :valve(1), :valve(2)]
-  Breakdown {
-    system: if @is_on_supply { supply_index } else { extract_index },
-    motor: motors[@motor],
-    from_round: @from_round,
-    slips_to: if may_slip { @slips_to } else { [] },
-  }
-}
 
 test "the run ends whatever the motors do, and at its best unless one keeps slipping" (
   drawn: DrawnBreakdowns,
@@ -318,177 +312,4 @@ test "the run ends whatever the motors do, and at its best unless one keeps slip
       }
     }
   }
-}
-
-type Tenths = Int where 5 <= it <= 15
-type DrawnModes = List<Tenths> where 1 <= it.size <= 2
-type ShortRun = Int where 1 <= it <= 4
-type DelayRounds = Int where 0 <= it <= 7
-type DelayedBreakdowns = List<(DrawnBreakdown, DelayRounds)> where it.size <= 6
-type HalfMinutes = Int where 0 <= it <= 30
-type HeldStep = Int where 8 <= it <= 50  // This suits any valve in the cottage.
-
-// The unreliable rig's valves overreact, so with less than this few modes would be balanced.
-const wide_tolerance = 60
-
-// A held valve is sent to its step in every round, up to the first in which it doesn't get there.
-fn expect_holds_kept(system: System, rounds: [Measurement]) {
-  for at, room in system.rooms {
-    step = room.held_step else continue
-    for round in rounds {
-      expect round.commanded.steps[at] == step
-      if round.reached.steps[at] != step { break }
-    }
-  }
-}
-
-test "a visit ends in Normal with true verdicts, whatever breaks and whenever it's canceled" (
-  drawn: DelayedBreakdowns,
-  modes: DrawnModes,
-  max_rounds: ShortRun,
-  cancel_after: HalfMinutes,
-  may_slip: Bool,
-  holds: [HeldStep?; 3],
-) {
-  set_time_limit(120s)
-  var written = cottage_plan()
-  written.tolerance_percent = wide_tolerance
-  for at, tenths in modes {
-    written.modes.push(plan.Mode { name: "{at}", percent: 10 * tenths })
-  }
-
-  var home = house_from(written)
-  if each(false, true) {
-    for at, name in ["Study", "Kitchen", "Utility"] {
-      if holds[at] is some(step) { home.hold("{name}={step}") }
-    }
-  }
-
-  // The delays spread the breakdowns over the modes.
-  breakdowns = drawn.map(((each, delay)) => Breakdown {
-    ..each.placed(may_slip),
-    from_round: each.from_round + delay,
-  })
-
-  limit = (modes.size + 2) * (max_rounds + drawn.size + if may_slip { 2 * 3 } else { 1 })
-  with Rig = UnreliableRig(home, breakdowns, limit) {
-    var log = List<Reported>()
-    visit = tasks.limit_waits(cancel_after * 30s + 1s, () => {
-      visits.balance(home, max_rounds, Pace.start(1), round => log.push(Reported {
-        mode: round.mode,
-        was_canceled: tasks.is_canceled(),
-        measured: round.run.attempts.map(each => each.history.latest()),
-      }))
-    })
-
-    expect log[log.size - 1].mode == "Normal" and log.size == visit.rounds()
-    for call in Rig.move_valve.calls {
-      expect call.args.step >= home.room(call.args.room.name).min_step
-    }
-
-    // After a cancel, no mode but Normal is begun.
-    for at in 1..log.size {
-      if log[at - 1].was_canceled and log[at].mode != "Normal" {
-        expect log[at].mode == log[at - 1].mode
-      }
-    }
-
-    for at, system in home.systems {
-      rounds = log.filter(round => round.mode == "Normal").map(round => round.measured[at])
-      others = log.filter(round => round.mode != "Normal").map(round => round.measured[at])
-      left = measuring.positions(system)
-      expect rounds[rounds.size - 1].reached == left
-      expect_holds_kept(system, log.map(round => round.measured[at]))
-
-      targets = system.rooms.map(room => Flow(room.target))
-      if not may_slip and misses(targets, true_flows(system, left), wide_tolerance).rooms > 0 {
-        expect ends_at_best(system.rooms, rounds, wide_tolerance, others)
-      }
-    }
-
-    var all_balanced = was_balanced(home, log, "Normal", 10, wide_tolerance)
-    for at, tenths in modes {
-      is_balanced = was_balanced(home, log, "{at}", tenths, wide_tolerance)
-      expect visit.is_mode_balanced(home, at) == is_balanced
-      if not is_balanced { all_balanced = false }
-    }
-
-    expect visit.is_balanced(home) == all_balanced
-  }
-}
-
-type Tight = Int where 1 <= it <= 5
-
-test "no correction moves a swinging room's valve past its limit, in any mode" (
-  are_touchy: [Bool; 7],
-  tolerance: Tight,
-  max_rounds: FewRounds,
-  seed: u8,
-) {
-  set_time_limit(120s)
-  var written = cottage_plan()
-  written.tolerance_percent = tolerance
-  written.modes.push(plan.Mode { name: "Night", percent: 60 })
-  home = house_from(written)
-
-  rooms = home.systems.flat_map(system => system.rooms)
-  var faults = List<(Str, FaultKind)>()
-  for at, room in rooms {
-    if are_touchy[at] { faults.push((room.name, :touchy)) }
-  }
-
-  pace = Pace.start(1)
-  with Rig = simulated(home, faults, pace, seed) {
-    _ = visits.balance(home, max_rounds, pace, round => {
-      for room in round.home.systems.flat_map(system => system.rooms) {
-        // An abandoned system only goes back to its best settings.
-        attempt = round.run.attempts[room.system]
-        if attempt.abandoned is not none { continue }
-        earlier = attempt.history.rounds[..round.run.rounds - 1]
-        previous = earlier.last() else continue
-        sent_to = attempt.history.latest().commanded.steps[room.index]
-        expect (sent_to - previous.reached.steps[room.index]).abs()
-          <= furthest_move(room, earlier, tolerance)
-      }
-    })
-  }
-}
-
-test "whichever room is shut, the others are put right, however the cottage was built" (seed: u8) {
-  set_time_limit(120s)
-  shut = cottage().systems.flat_map(system => system.rooms)[each(0..7)]
-  home = holding(cottage(), ["{shut.name}={shut.min_step}"])
-  run = run_on(home, seed: seed)
-
-  // In some builds, a fast fan gives even the shut room its air.
-  if run.is_balanced(home) { return }
-  left = run.attempts[shut.system].history.latest()
-  expect left.readings is :steady(flows)
-    and judging.rooms_off_target(home.systems[shut.system], flows) == [shut.index]
-
-  usual = run_on(cottage(), seed: seed).attempts[shut.system].history.latest()
-  expect left.reached.speed <= usual.reached.speed
-}
-
-type NearPercent = Int where 92 <= it <= 108
-
-test "a system that's stopped near its targets is left at its best, at any tight tolerance" (
-  percents: [[NearPercent; 3]; 4],
-  tolerance: Tight,
-) {
-  home = cottage_with_tolerance(tolerance)
-  system = each(home, holding(home, ["Utility=4"])).systems[extract_index]
-  rounds = List.filled_by(4, number => {
-    settings = Settings { speed: 50 + number, steps: [50, 50, 4] }
-    flows =
-      system.rooms.map(room => Flow.units(room.target.units * percents[number][room.index] / 100))
-    Measurement { commanded: settings, reached: settings, readings: :steady(flows) }
-  })
-
-  var attempt = Attempt(rounds[0])
-  for round in rounds[1..] { attempt.record(round) }
-  left = attempt.next_settings(system, :out_of_rounds) else rounds[3].reached
-  way_back = rounds.filter(round => round.reached == left)
-  expect judging.is_on_target(system, rounds[3])
-    or ends_at_best(system.rooms, rounds + way_back, tolerance)
 }

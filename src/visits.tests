@@ -1,10 +1,16 @@
+import ./generated { DrawnBreakdown, FewRounds, TightTolerance }
+import ./house { System }
+import ./measuring { Measurement }
+import ./models { Reported, ends_at_best, furthest_move, misses, was_balanced }
+import ./plan { Flow }
 import ./rig { Rig }
 import ./samples {
-  cottage, cottage_with_modes, extract_index, holding, reasons, simulated, supply_index,
+  cottage, cottage_plan, cottage_with_modes, extract_index, holding, house_from, reasons, simulated,
+  supply_index,
 }
 import ./settings { Motor }
 import ./simulator { FaultKind }
-import ./unreliable { Breakdown, UnreliableRig }
+import ./unreliable { Breakdown, UnreliableRig, true_flows }
 
 fn three_modes() -> House {
   cottage_with_modes(`{"name": "Boost", "percent": 130}, {"name": "Night", "percent": 60}`)
@@ -120,5 +126,137 @@ test "a held valve that sticks is left where it is, in every later mode too" {
     expect visit.normal.attempts[extract_index].history.is_stuck(:valve(1))
     expect commands_to("Bathroom")
       == List.filled(from_round, 40) + List.filled(visit.rounds() - from_round, 33)
+  }
+}
+
+type Tenths = Int where 5 <= it <= 15
+type DrawnModes = List<Tenths> where 1 <= it.size <= 2
+type ShortRun = Int where 1 <= it <= 4
+type DelayRounds = Int where 0 <= it <= 7
+type DelayedBreakdowns = List<(DrawnBreakdown, DelayRounds)> where it.size <= 6
+type HalfMinutes = Int where 0 <= it <= 30
+type HeldStep = Int where 8 <= it <= 50  // This suits any valve in the cottage.
+
+// The unreliable rig's valves overreact, so with less than this few modes would be balanced.
+const wide_tolerance = 60
+
+// A held valve is sent to its step in every round, up to the first in which it doesn't get there.
+fn expect_holds_kept(system: System, rounds: [Measurement]) {
+  for at, room in system.rooms {
+    step = room.held_step else continue
+    for round in rounds {
+      expect round.commanded.steps[at] == step
+      if round.reached.steps[at] != step { break }
+    }
+  }
+}
+
+test "a visit ends in Normal with true verdicts, whatever breaks and whenever it's canceled" (
+  drawn: DelayedBreakdowns,
+  modes: DrawnModes,
+  max_rounds: ShortRun,
+  cancel_after: HalfMinutes,
+  may_slip: Bool,
+  holds: [HeldStep?; 3],
+) {
+  set_time_limit(120s)
+  var written = cottage_plan()
+  written.tolerance_percent = wide_tolerance
+  for at, tenths in modes {
+    written.modes.push(plan.Mode { name: "{at}", percent: 10 * tenths })
+  }
+
+  var home = house_from(written)
+  if each(false, true) {
+    for at, name in ["Study", "Kitchen", "Utility"] {
+      if holds[at] is some(step) { home.hold("{name}={step}") }
+    }
+  }
+
+  // The delays spread the breakdowns over the modes.
+  breakdowns = drawn.map(((each, delay)) => Breakdown {
+    ..each.placed(may_slip),
+    from_round: each.from_round + delay,
+  })
+
+  limit = (modes.size + 2) * (max_rounds + drawn.size + if may_slip { 2 * 3 } else { 1 })
+  with Rig = UnreliableRig(home, breakdowns, limit) {
+    var log = List<Reported>()
+    visit = tasks.limit_waits(cancel_after * 30s + 1s, () => {
+      balance(home, max_rounds, Pace.start(1), round => log.push(Reported {
+        mode: round.mode,
+        was_canceled: tasks.is_canceled(),
+        measured: round.run.attempts.map(each => each.history.latest()),
+      }))
+    })
+
+    expect log[log.size - 1].mode == "Normal" and log.size == visit.rounds()
+    for call in Rig.move_valve.calls {
+      expect call.args.step >= home.room(call.args.room.name).min_step
+    }
+
+    // After a cancel, no mode but Normal is begun.
+    for at in 1..log.size {
+      if log[at - 1].was_canceled and log[at].mode != "Normal" {
+        expect log[at].mode == log[at - 1].mode
+      }
+    }
+
+    for at, system in home.systems {
+      rounds = log.filter(round => round.mode == "Normal").map(round => round.measured[at])
+      others = log.filter(round => round.mode != "Normal").map(round => round.measured[at])
+      left = measuring.positions(system)
+      expect rounds[rounds.size - 1].reached == left
+      expect_holds_kept(system, log.map(round => round.measured[at]))
+
+      targets = system.rooms.map(room => Flow(room.target))
+      if not may_slip and misses(targets, true_flows(system, left), wide_tolerance).rooms > 0 {
+        expect ends_at_best(system.rooms, rounds, wide_tolerance, others)
+      }
+    }
+
+    var all_balanced = was_balanced(home, log, "Normal", 10, wide_tolerance)
+    for at, tenths in modes {
+      is_balanced = was_balanced(home, log, "{at}", tenths, wide_tolerance)
+      expect visit.is_mode_balanced(home, at) == is_balanced
+      if not is_balanced { all_balanced = false }
+    }
+
+    expect visit.is_balanced(home) == all_balanced
+  }
+}
+
+test "no correction moves a swinging room's valve past its limit, in any mode" (
+  are_touchy: [Bool; 7],
+  tolerance: TightTolerance,
+  max_rounds: FewRounds,
+  seed: u8,
+) {
+  set_time_limit(120s)
+  var written = cottage_plan()
+  written.tolerance_percent = tolerance
+  written.modes.push(plan.Mode { name: "Night", percent: 60 })
+  home = house_from(written)
+
+  rooms = home.systems.flat_map(system => system.rooms)
+  var faults = List<(Str, FaultKind)>()
+  for at, room in rooms {
+    if are_touchy[at] { faults.push((room.name, :touchy)) }
+  }
+
+  pace = Pace.start(1)
+  with Rig = simulated(home, faults, pace, seed) {
+    _ = balance(home, max_rounds, pace, round => {
+      for room in round.home.systems.flat_map(system => system.rooms) {
+        // An abandoned system only goes back to its best settings.
+        attempt = round.run.attempts[room.system]
+        if attempt.abandoned is not none { continue }
+        earlier = attempt.history.rounds[..round.run.rounds - 1]
+        previous = earlier.last() else continue
+        sent_to = attempt.history.latest().commanded.steps[room.index]
+        expect (sent_to - previous.reached.steps[room.index]).abs()
+          <= furthest_move(room, earlier, tolerance)
+      }
+    })
   }
 }
