@@ -3,8 +3,9 @@
 import unicode
 import ./attempt { Attempt, Reason }
 import ./history { History }
-import ./house { House, Room, System, normal_name }
+import ./house { House, Room, System }
 import ./judging { Level }
+import ./modes { normal_name }
 import ./plan { Flow, Target }
 import ./visits { Progress, Visit }
 

@@ -1,7 +1,8 @@
 // The whole visit: Normal, then each other mode in turn, and then back to Normal.
 import tasks
 import ./balancing { Run, is_motor, most_rounds }
-import ./house { House, normal_name }
+import ./house { House }
+import ./modes { normal_name }
 import ./pace { Pace }
 import ./settings { Motor }
 
