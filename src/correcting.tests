@@ -1,3 +1,4 @@
+import ./holds
 import ./samples { cottage_supply, cottage_with, exact_flows, house_from, supply_index }
 
 fn wide_open() -> Settings { Settings { speed: 50, steps: [50, 50, 50, 50] } }
@@ -99,7 +100,7 @@ fn fixed_system(rooms: [FixedRoom], targets: [Flow]) -> System {
   written = plan.House { name: "Fixed", systems: [plan.System { name: "Supply", fan, ducts }] }
   var home = house_from(written)
   for at, room in rooms {
-    if room.shut_at is some(step) { home.hold("{at}={step}") }
+    if room.shut_at is some(step) { holds.apply(edit home, "{at}={step}") }
   }
 
   home.systems[0]

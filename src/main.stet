@@ -8,6 +8,7 @@ import sockets
 import system
 import tasks
 import ./balancing
+import ./holds
 import ./house { House }
 import ./measuring
 import ./pace { Pace, Speedup }
@@ -112,7 +113,7 @@ fn main() -> u8 {
   }
 
   for written in options.hold {
-    home.hold(written) catch e { return report_error(2, "{e}") }
+    holds.apply(edit home, written) catch e { return report_error(2, "{e}") }
   }
 
   faults = options.faults(home) catch e { return report_error(2, "{e}") }

@@ -3,6 +3,7 @@ import json
 import ./airflow { Network, opening }
 import ./attempt { Reason }
 import ./balancing { Run }
+import ./holds
 import ./house { House, System }
 import ./measuring { Measurement }
 import ./pace { Pace }
@@ -44,8 +45,8 @@ pub fn cottage_with_modes(modes: Str) -> House {
 }
 
 // A house with some valves held, each given as ROOM=STEP.
-pub fn holding(take home: House, holds: [Str]) -> House {
-  for written in holds { home.hold(written) }
+pub fn holding(take home: House, written_holds: [Str]) -> House {
+  for written in written_holds { holds.apply(edit home, written) }
   home
 }
 

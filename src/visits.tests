@@ -1,4 +1,5 @@
 import ./generated { DrawnBreakdown, FewRounds, TightTolerance }
+import ./holds
 import ./house { System }
 import ./measuring { Measurement }
 import ./models { Reported, ends_at_best, furthest_move, misses, was_balanced }
@@ -157,7 +158,7 @@ test "a visit ends in Normal with true verdicts, whatever breaks and whenever it
   max_rounds: ShortRun,
   cancel_after: HalfMinutes,
   may_slip: Bool,
-  holds: [HeldStep?; 3],
+  held_steps: [HeldStep?; 3],
 ) {
   set_time_limit(120s)
   var written = cottage_plan()
@@ -169,7 +170,7 @@ test "a visit ends in Normal with true verdicts, whatever breaks and whenever it
   var home = house_from(written)
   if each(false, true) {
     for at, name in ["Study", "Kitchen", "Utility"] {
-      if holds[at] is some(step) { home.hold("{name}={step}") }
+      if held_steps[at] is some(step) { holds.apply(edit home, "{name}={step}") }
     }
   }
 
