@@ -1,7 +1,6 @@
-// A checked plan, with each duct tree laid out as a list. Only this module can make a Room, so the
-// limits on a valve are always the installer's.
-import json
-import system { unquoted_line }
+// A checked plan, with each duct tree laid out as a list. Only this module can make or change a
+// Room, and all that it changes is a hold or a mode's target, so the limits on a valve are always
+// the installer's.
 import unicode
 import ./modes { Mode }
 import ./plan { Fan, SettleSeconds, Step, Target, Tolerance }
@@ -46,59 +45,8 @@ pub fn Room.is_held(self) -> Bool { @held_step is not none }
 
 pub fn Room.is_shut(self) -> Bool { @held_step == @min_step and @min_step < @max_step }
 
-pub data RepeatedName { name: Text }
-
-pub RepeatedName is Shown {
-  fn text(self) -> LogLine { "the name {@name} is used twice" }
-}
-
-pub data NoSuchRoom { name: Text }
-
-pub NoSuchRoom is Shown {
-  fn text(self) -> LogLine { "the plan has no room named {@name}" }
-}
-
-// Returns the house with a mode's targets in place of its own.
-pub fn House.in_mode(self, mode: Mode) -> House {
-  // Nothing else changes, so neither do the tolerance, the motors' limits and the holds.
-  claim result.systems.size == @systems.size
-  claim every at, system in @systems {
-    identical(result.systems[at], system.with_targets(mode.targets[at]))
-  }
-
-  House {
-    name: @name,
-    systems: @systems.map(system => system.with_targets(mode.targets[system.index])),
-  }
-}
-
-fn System.with_targets(self, targets: [Target]) -> System {
-  claim identical(result, System { ..self, rooms: result.rooms })
-  claim result.rooms.size == @rooms.size
-  claim every at, room in @rooms { result.rooms[at] == Room { ..room, target: targets[at] } }
-
-  System { ..self, rooms: @rooms.map(room => Room { ..room, target: targets[room.index] }) }
-}
-
-pub fn House.room(self, name: Str) -> Room {
-  key = unicode.name_key(name)
-  for system in @systems {
-    if system.rooms.first_where(room => unicode.name_key(room.name) == key) is some(found) {
-      return found
-    }
-  }
-
-  fail NoSuchRoom { name }
-}
-
-pub fn House.hold(edit self, room: Room, step: Step) {
-  require room.min_step <= step <= room.max_step
-
-  @systems[room.system].rooms[room.index].held_step = step
-}
-
 pub fn House.parse(source: [u8]) -> House {
-  written = json.decode_strict<plan.House>(source) catch e { fail naming_the_room(e) }
+  written = plan.decode(source)
   var systems = List<System>()
   for index, entry in written.systems {
     var system = System {
@@ -118,17 +66,6 @@ pub fn House.parse(source: [u8]) -> House {
   refuse_repeats(written.modes.map(mode => mode.name))
   modes = written.modes.map(mode => Mode(mode, systems))
   House { name: written.name, systems, modes }
-}
-
-// An error's message has a * in place of a map's key, which here is the room in a mode's `targets`.
-fn naming_the_room(take error: json.Error) -> json.Error {
-  if not error.logged_path().contains(".targets.*") { return error }
-  (mode, some(written)) = error.path.cut_text(".targets.") else return error
-
-  // The path spells the name as the JSON did, with any escapes.
-  room = json.unquote("\"{written}\"") else written
-  path = unquoted_line("{mode}.targets.{room}")
-  error.with_logged_path(path)
 }
 
 fn System.add_duct(edit self, duct: plan.Duct, parent: Size?) {
@@ -152,9 +89,60 @@ fn System.add_duct(edit self, duct: plan.Duct, parent: Size?) {
   for branch in duct.branches { @add_duct(branch, index) }
 }
 
+pub data RepeatedName { name: Text }
+
+pub RepeatedName is Shown {
+  fn text(self) -> LogLine { "the name {@name} is used twice" }
+}
+
 fn refuse_repeats(names: [Text]) {
   var seen = Set<Text>()
   for name in names {
     if not seen.add(unicode.name_key(name)) { fail RepeatedName { name } }
   }
+}
+
+pub data NoSuchRoom { name: Text }
+
+pub NoSuchRoom is Shown {
+  fn text(self) -> LogLine { "the plan has no room named {@name}" }
+}
+
+pub fn House.room(self, name: Str) -> Room {
+  key = unicode.name_key(name)
+  for system in @systems {
+    if system.rooms.first_where(room => unicode.name_key(room.name) == key) is some(found) {
+      return found
+    }
+  }
+
+  fail NoSuchRoom { name }
+}
+
+pub fn House.hold(edit self, room: Room, step: Step) {
+  require room.min_step <= step <= room.max_step
+
+  @systems[room.system].rooms[room.index].held_step = step
+}
+
+// Returns the house with a mode's targets in place of its own.
+pub fn House.in_mode(self, mode: Mode) -> House {
+  // Nothing else changes, so neither do the tolerance, the motors' limits and the holds.
+  claim result.systems.size == @systems.size
+  claim every at, system in @systems {
+    identical(result.systems[at], system.with_targets(mode.targets[at]))
+  }
+
+  House {
+    name: @name,
+    systems: @systems.map(system => system.with_targets(mode.targets[system.index])),
+  }
+}
+
+fn System.with_targets(self, targets: [Target]) -> System {
+  claim identical(result, System { ..self, rooms: result.rooms })
+  claim result.rooms.size == @rooms.size
+  claim every at, room in @rooms { result.rooms[at] == Room { ..room, target: targets[at] } }
+
+  System { ..self, rooms: @rooms.map(room => Room { ..room, target: targets[room.index] }) }
 }

@@ -1,3 +1,4 @@
+import json
 import ./modes { mode_refusal }
 import ./samples { cottage_supply, cottage_with, cottage_with_tolerance, extract_index }
 

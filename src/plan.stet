@@ -1,6 +1,7 @@
 // The installer's plan, as it's written in JSON. The ranges are far wider than any house needs, and
 // are there to keep the arithmetic on pressures and flows finite.
 import json { Json }
+import system { unquoted_line }
 import unicode
 
 pub type Flow = Decimal(1)  // in m³/h
@@ -52,3 +53,18 @@ pub data Room { name: Name, target: Target, min_step: Step, max_step: Step = 50,
     (start_step else max_step) <= max_step, "start_step is above max_step"
 
 pub House is Json
+
+pub fn decode(source: [u8]) -> House {
+  json.decode_strict<House>(source) catch e { fail naming_the_room(e) }
+}
+
+// An error's message has a * in place of a map's key, which here is the room in a mode's `targets`.
+fn naming_the_room(take error: json.Error) -> json.Error {
+  if not error.logged_path().contains(".targets.*") { return error }
+  (mode, some(written)) = error.path.cut_text(".targets.") else return error
+
+  // The path spells the name as the JSON did, with any escapes.
+  room = json.unquote("\"{written}\"") else written
+  path = unquoted_line("{mode}.targets.{room}")
+  error.with_logged_path(path)
+}
