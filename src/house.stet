@@ -125,8 +125,11 @@ pub fn House.hold(edit self, room: Room, step: Step) {
   @systems[room.system].rooms[room.index].held_step = step
 }
 
-// Returns the house with a mode's targets in place of its own.
+// Returns the house with a mode's targets in place of its own. It has no modes itself, since theirs
+// were worked out from Normal's targets.
 pub fn House.in_mode(self, mode: Mode) -> House {
+  claim result.modes.is_empty()
+
   // Nothing else changes, so neither do the tolerance, the motors' limits and the holds.
   claim result.systems.size == @systems.size
   claim every at, system in @systems {

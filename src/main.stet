@@ -92,7 +92,8 @@ fn balance_and_print(home: House, faults: [Fault], options: Options) -> u8 {
   pace = Pace.start(options.speedup)
   visit = with Rig = Simulator(home, faults, options.seed, pace) {
     visits.balance(home, options.rounds, pace, round => {
-      Log.line("{system.unquoted_line(sheet.progress(home, round))}")
+      line = sheet.progress(round, names_mode: not home.modes.is_empty())
+      Log.line("{system.unquoted_line(line)}")
     })
   }
 

@@ -13,7 +13,7 @@ type Percent = Decimal(1)
 
 const alignments: List<unicode.Align> = [:left, :right, :right, :right, :right]
 
-pub fn progress(home: House, round: Progress) -> Text {
+pub fn progress(round: Progress, names_mode: Bool) -> Text {
   attempts = round.run.attempts
   parts = round.home.systems.map(system => match attempts[system.index].history.latest().readings {
     :steady(flows) => {
@@ -23,7 +23,7 @@ pub fn progress(home: House, round: Progress) -> Text {
     :unsteady(_) => "{system.name} didn't settle"
   })
 
-  mode = if home.modes.is_empty() { "" } else { " ({round.mode})" }
+  mode = if names_mode { " ({round.mode})" } else { "" }
   "round {round.number}{mode}: {parts.join(", ")}"
 }
 
