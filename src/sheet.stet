@@ -2,6 +2,7 @@
 // one.
 import unicode
 import ./attempt { Attempt, Reason }
+import ./balancing { Run }
 import ./history { History }
 import ./house { House, Room, System }
 import ./judging { Level }
@@ -60,16 +61,9 @@ fn normal_part(home: House, visit: Visit) -> Text {
     ['\n'] + section(home.systems[at], visit.normal.attempts[at], :normal).bytes
   }))
 
-  var text = ""
-  if not home.modes.is_empty() {
-    text.add("\nMode {normal_name}: {verdict(visit.normal.is_balanced(home))}\n")
-  }
-
-  for at, system in home.systems {
-    text.add("\n{section(system, visit.normal.attempts[at], :normal)}")
-  }
-
-  text
+  body = sections(home, visit.normal, List.filled(home.systems.size, Standing.normal))
+  if home.modes.is_empty() { return body }
+  mode_heading(normal_name, verdict(visit.normal.is_balanced(home))) + body
 }
 
 fn other_parts(home: House, visit: Visit) -> Text {
@@ -99,10 +93,23 @@ fn mode_part(home: House, visit: Visit, mode: Size) -> Text {
   }
 
   name = home.modes[mode].name
-  run = visit.others.get(mode) else return "\nMode {name}: not tried\n"
-  var text = "\nMode {name}: {verdict(visit.is_mode_balanced(home, mode))}\n"
-  for at, system in home.in_mode(home.modes[mode]).systems {
-    text.add("\n{section(system, run.attempts[at], standing_of(visit, mode, at))}")
+  run = visit.others.get(mode) else return mode_heading(name, "not tried")
+  standings = List.filled_by(home.systems.size, at => standing_of(visit, mode, at))
+  mode_heading(name, verdict(visit.is_mode_balanced(home, mode)))
+    + sections(home.in_mode(home.modes[mode]), run, standings)
+}
+
+fn mode_heading(name: Str, outcome: Str) -> Text { "\nMode {name}: {outcome}\n" }
+
+// One mode's sections, given the house with that mode's targets, and each system's standing.
+fn sections(home: House, run: Run, standings: [Standing]) -> Text {
+  claim result.bytes == range_list(0, home.systems.size).flat_map(at => {
+    ['\n'] + section(home.systems[at], run.attempts[at], standings[at]).bytes
+  })
+
+  var text = ""
+  for at, system in home.systems {
+    text.add("\n{section(system, run.attempts[at], standings[at])}")
   }
 
   text
