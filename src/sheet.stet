@@ -10,8 +10,6 @@ import ./modes { normal_name }
 import ./plan { Flow, Target }
 import ./visits { Progress, Visit }
 
-type Percent = Decimal(1)
-
 const alignments: List<unicode.Align> = [:left, :right, :right, :right, :right]
 
 pub fn progress(round: Progress, names_mode: Bool) -> Text {
@@ -237,35 +235,48 @@ fn row(system: System, room: Room, past: History) -> List<Text> {
     not result[6].contains("swung")
   }
 
-  step = past.latest().reached.steps[room.index]
-  valve = "{step}/{room.max_step}"
-  var cells: List<Text> = [room.name, "{room.target}"], notes = List<Str>()
-  if past.is_stuck(:valve(room.index)) { notes.push("valve stuck") }
-  if room.is_held() { notes.push("held") }
-  if step < room.min_step { notes.push("below its minimum step") }
-  if past.has_swung(system, room) { notes.push("swung back and forth") }
-
+  valve = "{past.latest().reached.steps[room.index]}/{room.max_step}"
+  var cells: List<Text> = [room.name, "{room.target}"]
   match past.latest().readings {
     :steady(flows) => {
       flow = flows[room.index]
       level = judging.level(flow, room.target, system.tolerance)
       cells.append(["{flow}", percent_off(flow, room.target), valve, describe(level)])
-      if level == :high and step == room.min_step { notes.push("at its minimum step") }
-      if level == :low and step == room.max_step { notes.push("fully open") }
     }
-    :unsteady(rooms) => {
-      cells.append(["-", "-", valve, "NO READING"])
-      if rooms.has(room.index) { notes.push("didn't settle") }
-    }
+    :unsteady(_) => cells.append(["-", "-", valve, "NO READING"])
   }
 
+  notes = notes_on(system, room, past)
   if not notes.is_empty() { cells.push(notes.join(", ")) }
   cells
 }
 
+// Returns a room's notes, in the order that they're printed.
+fn notes_on(system: System, room: Room, past: History) -> List<Str> {
+  step = past.latest().reached.steps[room.index]
+  var notes = List<Str>()
+  if past.is_stuck(:valve(room.index)) { notes.push("valve stuck") }
+  if room.is_held() { notes.push("held") }
+  if step < room.min_step { notes.push("below its minimum step") }
+  if past.has_swung(system, room) { notes.push("swung back and forth") }
+  if past.latest().readings is :steady(flows) {
+    level = judging.level(flows[room.index], room.target, system.tolerance)
+    if level == :high and step == room.min_step { notes.push("at its minimum step") }
+    if level == :low and step == room.max_step { notes.push("fully open") }
+  }
+
+  if past.latest().readings is :unsteady(rooms) and rooms.has(room.index) {
+    notes.push("didn't settle")
+  }
+
+  notes
+}
+
+type PrintedError = Decimal(1)  // in percent of a room's target
+
 // This rounds away from zero, so that a room that's just out of tolerance doesn't look within it.
 fn percent_off(flow: Flow, target: Target) -> Text {
-  size = Percent.from_ratio((flow - target).abs().units * 100, target.units, :up)
+  size = PrintedError.from_ratio((flow - target).abs().units * 100, target.units, :up)
     else panic("a flow is at most the fan's")
   sign = if flow < target { "-" } else if flow > target { "+" } else { "" }
   "{sign}{size}%"

@@ -22,7 +22,7 @@ test "the printed error is within the tolerance exactly when the room is" (
 ) {
   edge = target.units * (100 + each(-1, 1) * tolerance) / 100
   flow = Flow.units(max(edge + offset, 0))
-  expect Percent.read(percent_off(flow, target).trim_chars(ascii_set("+-%"))) is some(shown)
+  expect PrintedError.read(percent_off(flow, target).trim_chars(ascii_set("+-%"))) is some(shown)
     and (shown.units <= tolerance * 10) == (judging.level(flow, target, tolerance) == :ok)
 }
 
